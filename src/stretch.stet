@@ -79,3 +79,20 @@ pub fn Span.cut(self, points: [Point]) -> List<Span> {
   pieces.push(rest)
   pieces
 }
+
+// The ground that two stretches have in common, if any.
+pub fn Stretch.overlap(self, other: Stretch) -> Stretch? {
+  low = max(@low, other.low)
+  high = min(@high, other.high)
+  if low < high { Stretch { low, high } } else { none }
+}
+
+// The part of this stretch that's below `point`, if any.
+pub fn Stretch.below(self, point: Point) -> Stretch? {
+  if @low < point { Stretch { low: @low, high: min(@high, point) } } else { none }
+}
+
+// The part of this stretch that's above `point`, if any.
+pub fn Stretch.above(self, point: Point) -> Stretch? {
+  if point < @high { Stretch { low: max(@low, point), high: @high } } else { none }
+}
