@@ -96,3 +96,12 @@ pub fn Stretch.below(self, point: Point) -> Stretch? {
 pub fn Stretch.above(self, point: Point) -> Stretch? {
   if point < @high { Stretch { low: max(@low, point), high: @high } } else { none }
 }
+
+pub fn Stretch.toward(self, is_rising: Bool) -> Span {
+  if is_rising { Span { from: @low, to: @high } } else { Span { from: @high, to: @low } }
+}
+
+// The part of this span that's on `stretch`, if any, in the same direction.
+pub fn Span.within(self, stretch: Stretch) -> Span? {
+  (try @stretch().overlap(stretch)).toward(@is_rising())
+}

@@ -1,0 +1,115 @@
+// Words that are attached to stretches of one path: its notes, or its removals and their reasons.
+import ./stamp { Stamp }
+import ./stretch { Point, Span, Stretch }
+
+// What's left of one edit's stretch, after any parts of it were erased.
+data Marking { text: Text, stretches: List<Stretch> }
+
+pub type Markings { by_stamp: Map<Stamp, Marking> = Map() }
+
+// A marking as a walker meets it, cut down to the part that they walk.
+pub data Sighting { span: Span, stamp: Stamp, text: Text }
+
+pub fn Markings.new() -> Markings {
+  claim every stamp: Stamp {
+    every ground: Point { not result.marks(stamp, ground) }
+  }
+
+  Markings {}
+}
+
+// Whether the edit with this stamp still marks this ground.
+pub spec fn Markings.marks(self, stamp: Stamp, ground: Point) -> Bool {
+  @by_stamp.get(stamp) is some(marking) and marking.stretches.any(part => part.covers(ground))
+}
+
+pub fn Markings.add(edit self, stamp: Stamp, stretch: Stretch, text: Str) {
+  claim every other: Stamp {
+    every ground: Point {
+      @marks(other, ground)
+        == if other == stamp { stretch.covers(ground) } else { (old self).marks(other, ground) }
+    }
+  }
+
+  @by_stamp[stamp] = Marking { text, stretches: [stretch] }
+}
+
+// Takes `stretch` out of the markings that are listed, and leaves the others alone.
+pub fn Markings.erase(edit self, stamps: [Stamp], stretch: Stretch) {
+  claim every stamp: Stamp {
+    every ground: Point {
+      @marks(stamp, ground)
+        == ((old self).marks(stamp, ground) and not (stamps.has(stamp) and stretch.covers(ground)))
+    }
+  }
+
+  for stamp in stamps {
+    edit marking = @by_stamp.get(stamp) else panic("a marking arrives before what erases it")
+    marking.stretches = without(marking.stretches, stretch)
+  }
+}
+
+fn without(stretches: [Stretch], gap: Stretch) -> List<Stretch> {
+  claim every ground: Point {
+    result.any(part => part.covers(ground))
+      == (stretches.any(part => part.covers(ground)) and not gap.covers(ground))
+  }
+
+  var parts = List<Stretch>()
+  for stretch in stretches {
+    if stretch.below(gap.low) is some(part) { parts.push(part) }
+    if stretch.above(gap.high) is some(part) { parts.push(part) }
+  }
+
+  parts
+}
+
+// Whether one of the sightings shows the edit with this stamp on this ground.
+pub spec fn shows(sightings: [Sighting], stamp: Stamp, ground: Point) -> Bool {
+  any seen in sightings { seen.stamp == stamp and seen.span.stretch().covers(ground) }
+}
+
+fn Marking.add_sightings(self, stamp: Stamp, span: Span, edit sightings: List<Sighting>) {
+  claim every other: Stamp, ground: Point {
+    shows(sightings, other, ground)
+      == (shows(old sightings, other, ground)
+        or (other == stamp
+          and span.stretch().covers(ground)
+          and @stretches.any(part => part.covers(ground))))
+  }
+
+  for i, stretch in @stretches {
+    invariant every other: Stamp, ground: Point {
+      shows(sightings, other, ground)
+        == (shows(old sightings, other, ground)
+          or (other == stamp
+            and span.stretch().covers(ground)
+            and @stretches[..i].any(part => part.covers(ground))))
+    }
+
+    if span.within(stretch) is some(part) {
+      sightings.push(Sighting { span: part, stamp, text: @text })
+    }
+  }
+}
+
+// The markings on `span`, in the order that a walker meets them.
+pub fn Markings.along(self, span: Span) -> List<Sighting> {
+  claim every stamp: Stamp, ground: Point {
+    shows(result, stamp, ground) == (span.stretch().covers(ground) and @marks(stamp, ground))
+  }
+
+  var sightings = List<Sighting>()
+  for stamp, marking in @by_stamp {
+    invariant every done: Stamp, ground: Point {
+      shows(sightings, done, ground)
+        == (not _rest.has(done) and span.stretch().covers(ground) and @marks(done, ground))
+    }
+
+    marking.add_sightings(stamp, span, edit sightings)
+  }
+
+  sightings.sorted_by(
+    seen => (if span.is_rising() { seen.span.from } else { -seen.span.from }, seen.stamp)
+  )
+}
