@@ -1,5 +1,6 @@
 // One path, with every edit that's been made to it. Edits name permanent points and never
 // segments, which are worked out afresh whenever someone looks.
+import ./markings { Markings, Sighting, shows }
 import ./stamp { Stamp }
 import ./stretch { Offset, Point, Span, Stretch, is_walk_of }
 import ./survey { Drawing, Metres, Survey, lengths_add_up }
@@ -8,11 +9,13 @@ pub type Path {
   pub readonly whole: Stretch,
   pub readonly splits: List<Point> = [],
   pub readonly survey: Survey,
+  pub readonly removals: Markings = Markings(),
+  pub readonly notes: Markings = Markings(),
 }
   claim @splits.is_sorted()
 
 // A part of a walk that has no junction inside it.
-pub data Segment { span: Span, metres: Int }
+pub data Segment { span: Span, metres: Int, breaks: List<Sighting>, notes: List<Sighting> }
 
 pub fn Path.new(stamp: Stamp, metres: Metres) -> Path {
   whole = Stretch { low: 0, high: Offset(metres) }
@@ -32,6 +35,39 @@ pub fn Path.split(edit self, point: Point) {
 
 pub fn Path.redraw(edit self, stamp: Stamp, drawing: Drawing) { @survey.redraw(stamp, drawing) }
 
+pub fn Path.remove(edit self, stamp: Stamp, stretch: Stretch, reason: Str) {
+  @removals.add(stamp, stretch, reason)
+}
+
+// Lifts only the removals that the hiker had seen. One that's made meanwhile may be about new
+// damage, so it stands.
+pub fn Path.restore(edit self, seen: [Stamp], stretch: Stretch) { @removals.erase(seen, stretch) }
+
+pub fn Path.add_note(edit self, stamp: Stamp, stretch: Stretch, text: Str) {
+  @notes.add(stamp, stretch, text)
+}
+
+// Whether the segment shows each removal and note that's on its ground, just there, and no others.
+pub spec fn Path.is_marked_rightly(self, segment: Segment) -> Bool {
+  every stamp: Stamp, ground: Point {
+    is_walked = segment.span.stretch().covers(ground)
+    shows(segment.breaks, stamp, ground) == (is_walked and @removals.marks(stamp, ground))
+      and shows(segment.notes, stamp, ground) == (is_walked and @notes.marks(stamp, ground))
+  }
+}
+
+fn Path.segment(self, span: Span) -> Segment {
+  claim result.span == span and result.metres == @survey.exact_length(span)
+  claim @is_marked_rightly(result)
+
+  Segment {
+    span,
+    metres: @survey.length(span),
+    breaks: @removals.along(span),
+    notes: @notes.along(span),
+  }
+}
+
 // Translates a span into the segments that someone who walks it now would follow.
 pub fn Path.walk(self, span: Span) -> List<Segment> {
   claim is_walk_of(result.map(segment => segment.span), span)
@@ -45,6 +81,7 @@ pub fn Path.walk(self, span: Span) -> List<Segment> {
   }
 
   claim result.sum(segment => segment.metres) == @survey.exact_length(span)
+  claim every segment in result { @is_marked_rightly(segment) }
 
   pieces = span.cut(@splits)
   proof lengths_add_up(@survey, pieces, span)
@@ -58,7 +95,7 @@ pub fn Path.walk(self, span: Span) -> List<Segment> {
         == pieces[..i].count(done => done.stretch().covers(ground))
     }
 
-    segments.push(Segment { span: piece, metres: @survey.length(piece) })
+    segments.push(@segment(piece))
   }
 
   segments

@@ -21,3 +21,38 @@ test "splitting a redrawn path loses no metre to rounding" {
   expect path.legs(0, 3) == [(0, 1, 33), (1, 2, 33), (2, 3, 34)]
   expect path.legs(3, 0) == [(3, 2, 34), (2, 1, 33), (1, 0, 33)]
 }
+
+fn Path.breaks(self, from: Point, to: Point) -> List<List<(Point, Point)>> {
+  @walk(Span { from, to })
+    .map(segment => segment.breaks.map(seen => (seen.span.from, seen.span.to)))
+}
+
+test "a removal that crosses a junction breaks the segments on both sides" {
+  var path = Path(stamp(1), 1000)
+  path.remove(stamp(2), Stretch { low: 300, high: 500 }, "washed out")
+  path.split(400)
+  expect path.breaks(1000, 0) == [[(500, 400)], [(400, 300)]]
+}
+
+test "a walk that ends where a removal begins isn't broken" {
+  var path = Path(stamp(1), 1000)
+  path.split(400)
+  path.remove(stamp(2), Stretch { low: 400, high: 500 }, "washed out")
+  expect path.breaks(0, 400) == [[]]
+}
+
+test "a restoration doesn't lift a removal that its hiker hadn't seen" {
+  var path = Path(stamp(1), 1000)
+  path.remove(stamp(2), Stretch { low: 300, high: 500 }, "washed out")
+  path.remove(stamp(3), Stretch { low: 450, high: 460 }, "rockfall")
+  path.restore([stamp(2)], path.whole)
+  expect path.breaks(0, 1000) == [[(450, 460)]]
+}
+
+test "a note follows its ground into the segment that has it" {
+  var path = Path(stamp(1), 1000)
+  path.add_note(stamp(2), Stretch { low: 700, high: 710 }, "spring")
+  path.split(400)
+  segments = path.walk(Span { from: 0, to: 1000 })
+  expect segments.map(segment => segment.notes.map(note => note.text)) == [[], ["spring"]]
+}

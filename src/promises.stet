@@ -1,7 +1,9 @@
-// The spec's rules about splits, in its own terms. The program never calls these functions. Each
-// is proved to return true, whatever it's given.
+// The spec's rules about splits and removals, in its own terms. The program never calls these
+// functions. Each is proved to return true, whatever it's given.
+import ./markings { shows }
 import ./path { Path }
-import ./stretch { Point, Span, is_walk_of }
+import ./stamp { Stamp }
+import ./stretch { Point, Span, Stretch, is_walk_of }
 
 pub fn split_keeps_length(path: Path, point: Point, leg: Span) -> Bool {
   claim result
@@ -27,4 +29,27 @@ pub fn two_splits_both_take_effect(path: Path, first: Point, second: Point, leg:
   after.split(first)
   after.split(second)
   after.walk(leg).all(segment => not segment.span.passes(first) and not segment.span.passes(second))
+}
+
+// Nobody is sent over removed ground without a warning, wherever the path is split.
+pub fn removal_breaks_the_walk(
+  path: Path,
+  stamp: Stamp,
+  removed: Stretch,
+  point: Point,
+  leg: Span,
+  ground: Point,
+) -> Bool {
+  require removed.covers(ground) and leg.stretch().covers(ground)
+  claim result
+
+  var after = copy path
+  after.remove(stamp, removed, "washed out")
+  after.split(point)
+  segments = after.walk(leg)
+  prove after.removals.marks(stamp, ground)
+  prove segments.count(segment => segment.span.stretch().covers(ground)) == 1
+  there = segments.first_where(segment => segment.span.stretch().covers(ground)) else return false
+  prove shows(there.breaks, stamp, ground)
+  there.breaks.any(seen => seen.span.stretch().covers(ground))
 }
