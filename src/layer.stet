@@ -17,6 +17,12 @@ fn Layer.positions(self, stretch: Stretch) -> (Int, Int) {
   (first, first + @patches[first..].partition_point(patch => patch.stretch.low < stretch.high))
 }
 
+// The patches that have ground in common with `stretch`.
+pub fn Layer.over(self, stretch: Stretch) -> [Patch<T>] {
+  (first, end) = @positions(stretch)
+  @patches[first..end]
+}
+
 // Lays `new` over whatever is older than it, and under whatever is later.
 pub fn Layer.paint<T: Copy + Owned>(edit self, new: Patch<T>) {
   from new

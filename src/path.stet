@@ -1,5 +1,6 @@
 // One path, with every edit that's been made to it. Edits name permanent points and never
 // segments, which are worked out afresh whenever someone looks.
+import ./layer { Layer, Patch }
 import ./markings { Markings, Sighting, shows }
 import ./stamp { Stamp }
 import ./stretch { Offset, Point, Span, Stretch, is_walk_of }
@@ -9,6 +10,7 @@ pub type Path {
   pub readonly whole: Stretch,
   pub readonly splits: List<Point> = [],
   pub readonly survey: Survey,
+  runs_upward: Layer<Bool>,  // Whether each part now runs from its low point to its high one.
   pub readonly removals: Markings = Markings(),
   pub readonly notes: Markings = Markings(),
 }
@@ -19,7 +21,11 @@ pub data Segment { span: Span, metres: Int, breaks: List<Sighting>, notes: List<
 
 pub fn Path.new(stamp: Stamp, metres: Metres) -> Path {
   whole = Stretch { low: 0, high: Offset(metres) }
-  Path { whole, survey: Survey(stamp, Drawing { stretch: whole, metres }) }
+  Path {
+    whole,
+    survey: Survey(stamp, Drawing { stretch: whole, metres }),
+    runs_upward: Layer.new(Patch { stretch: whole, stamp, value: true }),
+  }
 }
 
 pub fn Path.split(edit self, point: Point) {
@@ -34,6 +40,26 @@ pub fn Path.split(edit self, point: Point) {
 }
 
 pub fn Path.redraw(edit self, stamp: Stamp, drawing: Drawing) { @survey.redraw(stamp, drawing) }
+
+// The directions that would reverse each segment of `stretch`. An edit carries these, and not the
+// order "turn round", so that two hikers who make the same reversal don't undo each other.
+pub fn Path.reversal(self, stretch: Stretch) -> List<Span> {
+  @runs_upward.over(stretch).chunks_by(patch => patch.value).map(run => {
+    low = max(run[0].stretch.low, stretch.low)
+    high = min(run[run.size - 1].stretch.high, stretch.high)
+    Stretch { low, high }.toward(not run[0].value)
+  })
+}
+
+// The span's ends have to be junctions, so that no segment ever runs both ways.
+pub fn Path.orient(edit self, stamp: Stamp, span: Span) {
+  @runs_upward.paint(Patch { stretch: span.stretch(), stamp, value: span.is_rising() })
+}
+
+// Whether a segment's span goes the way that the segment itself now runs.
+pub fn Path.is_forward(self, span: Span) -> Bool {
+  @runs_upward.over(span.stretch())[0].value == span.is_rising()
+}
 
 pub fn Path.remove(edit self, stamp: Stamp, stretch: Stretch, reason: Str) {
   @removals.add(stamp, stretch, reason)
@@ -99,4 +125,9 @@ pub fn Path.walk(self, span: Span) -> List<Segment> {
   }
 
   segments
+}
+
+// All of the path's segments, from its point 0 upward, each in the direction that it now runs.
+pub fn Path.segments(self) -> List<Segment> {
+  @whole.toward(true).cut(@splits).map(span => @segment(span.stretch().toward(@is_forward(span))))
 }

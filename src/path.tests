@@ -56,3 +56,32 @@ test "a note follows its ground into the segment that has it" {
   segments = path.walk(Span { from: 0, to: 1000 })
   expect segments.map(segment => segment.notes.map(note => note.text)) == [[], ["spring"]]
 }
+
+fn Path.directions(self) -> List<(Point, Point)> {
+  @segments().map(segment => (segment.span.from, segment.span.to))
+}
+
+fn Path.reverse(edit self, time: Int, stretch: Stretch) {
+  for span in @reversal(stretch) { @orient(stamp(time), span) }
+}
+
+test "a reversal turns each of its segments round, and both halves of one that's split later" {
+  var path = Path(stamp(1), 1000)
+  path.split(400)
+  path.reverse(2, Stretch { low: 400, high: 1000 })
+  path.split(700)
+  expect path.directions() == [(0, 400), (700, 400), (1000, 700)]
+  expect path.is_forward(Span { from: 700, to: 400 })
+  expect not path.is_forward(Span { from: 400, to: 0 })
+
+  path.reverse(3, path.whole)
+  expect path.directions() == [(400, 0), (400, 700), (700, 1000)]
+}
+
+test "two hikers who make the same reversal don't undo each other" {
+  var path = Path(stamp(1), 1000)
+  [span] = path.reversal(path.whole) else panic("an unsplit path runs one way")
+  path.orient(stamp(2), span)
+  path.orient(stamp(3), span)
+  expect path.directions() == [(1000, 0)]
+}

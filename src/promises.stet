@@ -1,5 +1,5 @@
-// The spec's rules about splits and removals, in its own terms. The program never calls these
-// functions. Each is proved to return true, whatever it's given.
+// The spec's rules about splits, reversals and removals, in its own terms. The program never calls
+// these functions. Each is proved to return true, whatever it's given.
 import ./markings { shows }
 import ./path { Path }
 import ./stamp { Stamp }
@@ -29,6 +29,14 @@ pub fn two_splits_both_take_effect(path: Path, first: Point, second: Point, leg:
   after.split(first)
   after.split(second)
   after.walk(leg).all(segment => not segment.span.passes(first) and not segment.span.passes(second))
+}
+
+pub fn reversal_keeps_the_walk(path: Path, stamp: Stamp, reversed: Span, leg: Span) -> Bool {
+  claim result
+
+  var after = copy path
+  after.orient(stamp, reversed)
+  after.walk(leg) == path.walk(leg)
 }
 
 // Nobody is sent over removed ground without a warning, wherever the path is split.
