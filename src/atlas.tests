@@ -1,0 +1,48 @@
+const ridge = Name { word: "ridge", author: "ann" }
+const spur = Name { word: "spur", author: "bo" }
+
+fn atlas_with_ridge() -> Atlas {
+  var atlas = Atlas()
+  atlas.apply(
+    Stamp { time: 1, author: "ann" },
+    :draw("ridge", 1000, :new_junction("gate"), :new_junction("summit")),
+  )
+  atlas
+}
+
+fn Atlas.split_ridge(edit self, author: Str, point: Point, word: Str) {
+  @apply(Stamp { time: 2, author }, :split(Place { path: ridge, point }, word))
+}
+
+fn Atlas.label_at(self, path: Name, point: Point) -> Text? {
+  @junction_label(try @junction_at(path, point))
+}
+
+test "a path that starts at a split shares its junction" {
+  var atlas = atlas_with_ridge()
+  atlas.split_ridge("bo", 400, "saddle")
+  saddle = Place { path: ridge, point: 400 }
+  atlas.apply(
+    Stamp { time: 3, author: "bo" },
+    :draw("spur", 50, :junction(saddle), :new_junction("hut")),
+  )
+  expect atlas.label_at(spur, 0) == "saddle" and atlas.label_at(spur, 50) == "hut"
+  expect atlas.label_at(spur, 20) is none
+  expect atlas.points_at(spur, saddle) == [0] and atlas.points_at(ridge, saddle) == [400]
+  expect atlas.points_at(spur, Place { path: ridge, point: 0 }) == []
+}
+
+test "two splits at one point make one junction with both names" {
+  var atlas = atlas_with_ridge()
+  atlas.split_ridge("cy", 400, "saddle")
+  atlas.split_ridge("bo", 400, "gap")
+  expect atlas.trails.at(ridge).path.splits == [400]
+  expect atlas.label_at(ridge, 400) == "gap/saddle"
+}
+
+test "two splits with one name make two junctions" {
+  var atlas = atlas_with_ridge()
+  atlas.split_ridge("cy", 400, "saddle")
+  atlas.split_ridge("bo", 700, "saddle")
+  expect atlas.label_at(ridge, 400) == "saddle@cy" and atlas.label_at(ridge, 700) == "saddle@bo"
+}
