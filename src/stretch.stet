@@ -105,3 +105,13 @@ pub fn Stretch.toward(self, is_rising: Bool) -> Span {
 pub fn Span.within(self, stretch: Stretch) -> Span? {
   (try @stretch().overlap(stretch)).toward(@is_rising())
 }
+
+pub fn point_text(point: Point) -> Text { point.text().without_trailing_zeros() }
+
+pub Stretch is Shown {
+  fn text(self) -> Text { "{point_text(@low)}..{point_text(@high)}" }
+}
+
+pub Span is Shown {
+  fn text(self) -> Text { "{point_text(@from)}..{point_text(@to)}" }
+}

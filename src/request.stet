@@ -1,0 +1,146 @@
+// What a hiker asks of their device, and how the device checks it against the atlas that it has and
+// turns it into a change.
+import ./atlas { Atlas }
+import ./change { Change, End, Leg, Place }
+import ./directory { Directory, Name }
+import ./stretch { Point, Span, Stretch, point_text }
+import ./survey { Drawing, Metres }
+
+pub type Request =
+  | draw(path: Text, start: Text, end: Text, metres: Metres)
+  | split(path: Text, point: Point, junction: Text)
+  | redraw(path: Text, drawing: Drawing)
+  | reverse(path: Text, stretch: Stretch?)  // With none, it's the whole path.
+  | remove(path: Text, stretch: Stretch, reason: Text)
+  | restore(path: Text, stretch: Stretch)
+  | note(path: Text, stretch: Stretch, text: Text)
+  | suggest(route: Text, start: Text, steps: Steps)
+
+// Follows a path as far as a junction. A ring can be followed either way to the same junction, and
+// is followed toward its higher points unless `is_downward`.
+pub data Step { path: Text, to: Text, is_downward: Bool = false }
+pub type Steps = List<Step> where it.size > 0
+
+pub data Refusal { reason: Text }
+
+fn refusal(reason: Str) -> Refusal { Refusal { reason } }
+
+pub fn Request.to_change(self, atlas: Atlas, author: Str) -> Change {
+  match self {
+    :draw(path, start, end, metres) => {
+      word = unused(atlas.trails, "path", path)
+      first = path_end(atlas, start)
+      last = if start == end and first is :new_junction(_) {
+        End.junction(Place { path: Name { word, author }, point: 0 })
+      } else {
+        path_end(atlas, end)
+      }
+
+      :draw(word, metres, first, last)
+    }
+    :split(path, point, junction) => {
+      name = path_reaching(atlas, path, point)
+      if atlas.junction_at(name, point) is some(there) {
+        fail refusal(
+          "{path} already has the junction {atlas.junction_label(there)} at {point_text(point)}"
+        )
+      }
+
+      :split(Place { path: name, point }, unused(atlas.junctions, "junction", junction))
+    }
+    :redraw(path, drawing) => :redraw(path_reaching(atlas, path, drawing.stretch.high), drawing)
+    :reverse(path, stretch) => reversal(atlas, path, stretch)
+    :remove(path, stretch, reason) =>
+      :remove(path_reaching(atlas, path, stretch.high), stretch, reason)
+    :restore(path, stretch) => {
+      name = path_reaching(atlas, path, stretch.high)
+      seen = atlas.trails.at(name).path.removals.along(stretch.toward(true))
+      if seen.is_empty() { fail refusal("nothing is removed on {path} {stretch}") }
+      :restore(name, stretch, Set.of(seen.map(removal => removal.stamp)).keys())
+    }
+    :note(path, stretch, text) => :note(path_reaching(atlas, path, stretch.high), stretch, text)
+    :suggest(route, start, steps) =>
+      :suggest(unused(atlas.routes, "route", route), legs(atlas, start, steps))
+  }
+}
+
+fn find<T>(directory: Directory<T>, kind: Str, label: Str) -> Name {
+  names = directory.matches(label)
+  if names.size > 1 {
+    fail refusal("{label} could be {names.map(name => directory.label(name)).join(" or ")}")
+  }
+
+  names.first() else fail refusal("no {kind} is called {label}")
+}
+
+// Checks a new name. The characters that it can't have mean something else in a label or a route.
+fn unused<T>(directory: Directory<T>, kind: Str, word: Str) -> Text {
+  if word.has('@') or word.has('/') or word.starts_with("-") {
+    fail refusal("{word} can't be a new name, since it has @ or / in it or begins with -")
+  }
+
+  if not directory.matches(word).is_empty() { fail refusal("a {kind} is already called {word}") }
+  word
+}
+
+fn path_reaching(atlas: Atlas, label: Str, point: Point) -> Name {
+  name = find(atlas.trails, "path", label)
+  last = atlas.trails.at(name).path.whole.high
+  if point > last { fail refusal("{label} ends at point {point_text(last)}") }
+  name
+}
+
+fn junction(atlas: Atlas, label: Str) -> Place {
+  atlas.junctions.at(find(atlas.junctions, "junction", label))
+}
+
+fn path_end(atlas: Atlas, label: Str) -> End {
+  if atlas.junctions.matches(label).is_empty() {
+    :new_junction(unused(atlas.junctions, "junction", label))
+  } else {
+    :junction(junction(atlas, label))
+  }
+}
+
+fn reversal(atlas: Atlas, label: Str, part: Stretch?) -> Change {
+  name = find(atlas.trails, "path", label)
+  path = atlas.trails.at(name).path
+  stretch = part else path.whole
+  for point in [stretch.low, stretch.high] {
+    if atlas.junction_at(name, point) is none {
+      fail refusal("{label} has no junction at {point_text(point)}")
+    }
+  }
+
+  :orient(name, path.reversal(stretch))
+}
+
+// Each leg starts at the junction where the one before it ends. Junctions are permanent, so the
+// legs always meet.
+fn legs(atlas: Atlas, start: Str, steps: [Step]) -> List<Leg> {
+  var found = List<Leg>(), from = start
+  for step in steps {
+    found.push(leg(atlas, from, step))
+    from = step.to
+  }
+
+  found
+}
+
+fn leg(atlas: Atlas, from: Str, step: Step) -> Leg {
+  path = find(atlas.trails, "path", step.path)
+  ends = atlas.points_at(path, junction(atlas, step.to))
+  var ways = List<Span>()
+  for start in atlas.points_at(path, junction(atlas, from)) {
+    for end in ends {
+      if end < start or (start < end and not step.is_downward) {
+        ways.push(Span { from: start, to: end })
+      }
+    }
+  }
+
+  how = if step.is_downward { "down " } else { "" }
+  span = ways.max_by(way => way.is_rising())
+    else fail refusal("{step.path} doesn't lead {how}from {from} to {step.to}")
+  Leg { path, span }
+}
