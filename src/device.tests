@@ -1,6 +1,13 @@
+import ./disk { Disk, Tear }
+import ./journal { PowerCut }
 import ./report
 import ./request { Step }
 import ./stretch { Stretch }
+
+// Only a test with one device restarts it, so the devices of the other tests can share a disk.
+with Storage = Disk {}
+
+fn blank(name: Str) -> Device { Device { name } }
 
 // What `source` would send to `device` now.
 fn offer(edit source: Device, device: Device) -> Message {
@@ -10,13 +17,13 @@ fn offer(edit source: Device, device: Device) -> Message {
 fn Device.pull(edit self, edit source: Device) { _ = @receive(offer(edit source, self)) }
 
 fn ann_with_ridge() -> Device {
-  var ann = Device("ann")
+  var ann = blank("ann")
   ann.record(:draw("ridge", "gate", "summit", 1000))
   ann
 }
 
 test "edits made apart merge, and pass through a third device" {
-  var ann = ann_with_ridge(), bo = Device("bo"), cy = Device("cy")
+  var ann = ann_with_ridge(), bo = blank("bo"), cy = blank("cy")
   bo.pull(edit ann)
   cy.pull(edit bo)
   ann.record(:suggest("up", "gate", [Step { path: "ridge", to: "summit" }]))
@@ -37,7 +44,7 @@ test "edits made apart merge, and pass through a third device" {
 }
 
 test "a message that's repeated or overtaken adds each edit once" {
-  var ann = ann_with_ridge(), bo = Device("bo")
+  var ann = ann_with_ridge(), bo = blank("bo")
   early = offer(edit ann, bo)
   ann.record(:split("ridge", 400, "saddle"))
   late = offer(edit ann, bo)
@@ -46,7 +53,7 @@ test "a message that's repeated or overtaken adds each edit once" {
 }
 
 test "edits are ignored by a device that lacks what they follow" {
-  var ann = ann_with_ridge(), bo = Device("bo"), cy = Device("cy")
+  var ann = ann_with_ridge(), bo = blank("bo"), cy = blank("cy")
   bo.pull(edit ann)
   ann.record(:split("ridge", 400, "saddle"))
   _ = cy.receive(offer(edit ann, bo))
@@ -54,7 +61,7 @@ test "edits are ignored by a device that lacks what they follow" {
 }
 
 test "a long history arrives in parts, each of which can be applied" {
-  var ann = ann_with_ridge(), bo = Device("bo"), cy = Device("cy")
+  var ann = ann_with_ridge(), bo = blank("bo"), cy = blank("cy")
   for i in 0..40 {
     bo.pull(edit ann)
     bo.record(:draw("spur{i}", "summit", "hut{i}", 10))
@@ -66,4 +73,20 @@ test "a long history arrives in parts, each of which can be applied" {
   expect cy.history.size == max_edits_per_message
   cy.pull(edit ann)
   expect cy.history.size == 81 and report.paths(cy.atlas) == report.paths(ann.atlas)
+}
+
+test "a crash in the middle of a save loses only that edit, and later saves are kept" {
+  var ann = ann_with_ridge()
+  percent = each(0..=100)
+  Storage.tear = Tear { percent, is_padded: each(false, true) }
+  expect ann.record(:split("ridge", 400, "saddle")) fails PowerCut {}
+  expect ann.history.size == 1
+
+  ann = Device.start("ann")
+  expect ann.history.size == if percent == 100 { 2 } else { 1 }
+
+  ann.record(:split("ridge", 700, "cairn"))
+  restarted = Device.start("ann")
+  expect report.paths(restarted.atlas) == report.paths(ann.atlas)
+  expect restarted.history.versions == ann.history.versions
 }

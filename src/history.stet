@@ -1,8 +1,11 @@
 // The edits that a device has heard of, and which of them another device lacks.
+import bytes { Bytes }
 import ./change { Change }
 import ./stamp { Stamp }
 
 pub data Edit { stamp: Stamp, change: Change }
+
+pub Edit is Bytes
 
 // The time of the latest edit from each author. A device that has one of an author's edits has all
 // the earlier ones, so this says exactly which edits it has.

@@ -1,4 +1,5 @@
 // Permanent points along a path, and the parts of a path that they bound.
+import bytes { Bytes }
 
 // The way round the Earth. It keeps the product of a length and a point within an Int.
 pub const max_metres = 40_000_000
@@ -14,6 +15,9 @@ pub data Stretch { low: Point, high: Point } where low < high
 
 // A stretch that's travelled in one direction.
 pub data Span { from: Point, to: Point } where from != to
+
+pub Stretch is Bytes
+pub Span is Bytes
 
 // Whether the stretch includes the ground just above `point`. Stretches that only touch have no
 // ground in common.
