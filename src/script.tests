@@ -1,0 +1,53 @@
+fn read_line(line: Str) -> Command { parse("devices ann bo cy\n{line}").lines[0].command }
+
+fn complaint(line: Str) -> Text {
+  _ = read_line(line) catch e { return e.reason }
+  "accepted"
+}
+
+const gully = Stretch { low: 2.5, high: 10 }
+
+test read_line {
+  "bo: draw ridge gate summit 1200"      => :request(1, :draw("ridge", "gate", "summit", 1200))
+  "bo: split ridge 400.25 saddle"        => :request(1, :split("ridge", 400.25, "saddle"))
+  "bo: redraw ridge 2.5..10 70"          => :request(1, :redraw("ridge", Drawing { stretch: gully, metres: 70 }))
+  "bo: reverse ridge"                    => :request(1, :reverse("ridge", none))
+  "bo: reverse ridge 10..2.5"            => :request(1, :reverse("ridge", gully))
+  "bo: remove ridge 2.5..10"             => :request(1, :remove("ridge", gully, "removed"))
+  "bo: remove ridge 2.5..10 washed\tout" => :request(1, :remove("ridge", gully, "washed out"))
+  "bo: restore ridge 2.5..10"            => :request(1, :restore("ridge", gully))
+  "bo: note ridge 2.5..10 café #2"       => :request(1, :note("ridge", gully, "café #2"))
+  "bo: suggest lap dock -ring dock"      => :request(1, :suggest("lap", "dock", [Step { path: "ring", to: "dock", is_downward: true }]))
+  "cy: routes"                           => :show(2, :routes)
+  "run 0"                                => :run(0)
+  "partition bo"                         => :partition([[1], [0, 2]])
+  "partition cy ann | bo"                => :partition([[2, 0], [1], []])
+  "crash cy"                             => :crash(2)
+}
+
+test complaint {
+  "di: routes"                => "no device is called di"
+  "split ridge 4 x"           => "expected one of: DEVICE: run sync partition heal crash restart"
+  "bo:"                       => "expected one of: draw split redraw reverse remove restore note suggest routes paths"
+  "bo: split ridge 400"       => "expected: split PATH POINT JUNCTION"
+  "bo: suggest r a p b q"     => "expected: suggest ROUTE JUNCTION PATH JUNCTION [PATH JUNCTION]..."
+  "bo: draw p a b 0"          => "0 isn't a length: expected whole metres from 1 to 40000000"
+  "bo: draw p a b 40000001"   => "40000001 isn't a length: expected whole metres from 1 to 40000000"
+  "bo: split p -1 x"          => "-1 isn't a point: expected 0 to 40000000, with at most 3 decimals"
+  "bo: split p 1.0001 x"      => "1.0001 isn't a point: expected 0 to 40000000, with at most 3 decimals"
+  "bo: remove p 5"            => "5 isn't a stretch: expected POINT..POINT"
+  "bo: remove p 5..5.0"       => "5..5.0 isn't a stretch: its ends are the same"
+  "bo: note p 1..2 \u{1b}[2J" => "the line has a control character"
+  "run -1"                    => "-1 isn't a number of ticks"
+  "partition ann | ann"       => "ann is listed twice"
+}
+
+test "a script begins with its devices, and its lines keep their numbers" {
+  expect parse("# A walk\n\ndevices ann\r\n  # Later\nsync\n")
+    == Script { devices: ["ann"], lines: [Line { number: 5, command: :sync }] }
+  expect parse(each("", "sync", "devices")) fails ScriptError { line: 1, .. }
+  expect parse(each("devices ann ann", "devices a@b", "devices #a")) fails ScriptError {
+    line: 1,
+    ..,
+  }
+}
