@@ -116,6 +116,17 @@ pub fn Simulation.sync(edit self) {
   }
 }
 
+// Brings every device back into touch, and syncs them.
+pub fn Simulation.reunite(edit self) {
+  @heal()
+  for index in 0..@nodes.size { @restart(index) }
+  @sync()
+}
+
+pub fn Simulation.on_each_device<T>(self, look: fn(Device) -> T) -> List<T> {
+  @nodes.map(node => look(node.device))
+}
+
 fn Simulation.is_in_sync(self) -> Bool {
   @groups.all(members => {
     on = members.filter(index => not @nodes[index].is_off)

@@ -1,0 +1,74 @@
+// These tests run the real main on a simulated machine.
+import server/scenarios { CommandResult, run_command }
+
+const washout: [u8] = embed "../examples/washout.trails"
+const washout_output: [u8] = embed "../examples/washout.out"
+
+fn with_tool(scene: fn()) { scenarios.run(main, autostart: false, files: [], scene) }
+
+const ridge = "devices ann bo\nann: draw ridge gate summit 1000\n"
+
+test "the example prints the same routes, whatever the faults" with scenarios {
+  with_tool(() => {
+    scenarios.write_file("washout", washout)
+    faults = each(
+      "",
+      "--loss 0 --repeat 0 --delay 1 --crash 0",
+      "--loss 70 --repeat 50 --delay 30 --crash 25",
+    )
+    result = run_command("washout --seed {each(1..4)} {faults}")
+    expect result.exit_code == 0 and result.stdout.bytes == washout_output
+  })
+}
+
+test "a seed repeats its run" with scenarios {
+  with_tool(() => {
+    first = run_command("--seed 7", input: "{ridge}run 100")
+    expect run_command("--seed 7", input: "{ridge}run 100") == first
+    expect run_command("--seed 8", input: "{ridge}run 100").stderr != first.stderr
+  })
+}
+
+test "a refused line changes nothing, and the script goes on" with scenarios {
+  with_tool(() => {
+    input = "{ridge}bo: split ridge 5 post\ncrash ann\nann: routes\nrestart ann\nann: paths"
+    result = run_command("", input: input)
+    expect result.exit_code == 1
+    expect result.stderr.lines()[..2] == [
+      "trails: line 3: refused: no path is called ridge",
+      "trails: line 5: refused: ann has crashed, and needs a restart",
+    ]
+    expect result.stdout == """
+      -- paths on ann's device, at line 7
+      path ridge by ann: 1000 m, continuous
+        1. gate -> summit, 1000 m forward on ridge 0..1000
+
+      -- routes on every device
+      no routes
+
+      """
+  })
+}
+
+test "nothing runs if the script or the options are wrong" with scenarios {
+  with_tool(() => {
+    expect run_command("", input: "{ridge}ann: routes\ndi: routes")
+      == CommandResult { exit_code: 2, stderr: "trails: line 4: no device is called di\n" }
+    expect run_command("x")
+      == CommandResult { exit_code: 2, stderr: "trails: \"x\": no such file or folder\n" }
+    scenarios.write_file("binary", [0xff, 0xfe])
+    expect run_command("binary")
+      == CommandResult { exit_code: 2, stderr: "trails: the script isn't UTF-8\n" }
+    expect run_command("--loss 101", input: ridge).exit_code == 2
+  })
+}
+
+test "devices that can't sync aren't shown as agreeing" with scenarios {
+  with_tool(() => {
+    why = "gave up on syncing, since no edit got through in 10000 ticks\n"
+    expect run_command("--loss 100 --crash 0", input: "{ridge}sync")
+      == CommandResult { exit_code: 3, stderr: "trails: line 3: {why}" }
+    expect run_command("--loss 100 --crash 0", input: ridge)
+      == CommandResult { exit_code: 3, stderr: "trails: after the last line: {why}" }
+  })
+}

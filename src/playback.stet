@@ -1,0 +1,77 @@
+// Plays a script on a simulation, and prints what it asks to see.
+import io
+import ./network { Faults }
+import ./report
+import ./request { Refusal }
+import ./script { Line, Script }
+import ./simulation { Simulation, Stalled, patience_ticks }
+
+pub type Outcome = all_done | some_refused | stalled
+
+// A line that's refused changes nothing, and the script goes on.
+pub fn play(script: Script, faults: Faults, seed: Int) -> Outcome {
+  var simulation = Simulation(script.devices, faults, seed), outcome = Outcome.all_done
+  for line in script.lines {
+    perform(edit simulation, line) catch e {
+      match e {
+        Refusal(refusal) => {
+          io.print_error("trails: line {line.number}: refused: {refusal.reason}")
+          outcome = :some_refused
+        }
+        Stalled(_) => return give_up("line {line.number}")
+        io.Error(error) => fail error
+      }
+    }
+  }
+
+  simulation.reunite() catch Stalled(_) { return give_up("after the last line") }
+  io.write_stdout(agreed_routes(simulation))
+  io.print_error(statistics(simulation))
+  outcome
+}
+
+fn perform(edit simulation: Simulation, line: Line) {
+  match line.command {
+    :request(device, request) => simulation.record(device, request)
+    :show(index, view) => {
+      device = simulation.device(index)
+      listing = match view {
+        :routes => report.routes(device.atlas)
+        :paths => report.paths(device.atlas)
+      }
+
+      io.write_stdout(
+        "-- {view.name} on {device.name}'s device, at line {line.number}\n{listing}\n"
+      )
+    }
+    :run(ticks) => for _ in 0..ticks { simulation.tick() }
+    :sync => simulation.sync()
+    :partition(groups) => simulation.partition(groups)
+    :heal => simulation.heal()
+    :crash(device) => simulation.crash(device)
+    :restart(device) => simulation.restart(device)
+  }
+}
+
+fn give_up(when: Str) -> Outcome {
+  io.print_error(
+    "trails: {when}: gave up on syncing, since no edit got through in {patience_ticks} ticks"
+  )
+  :stalled
+}
+
+fn agreed_routes(simulation: Simulation) -> Text {
+  listings = simulation.on_each_device(device => report.routes(device.atlas))
+  if listings.any(listing => listing != listings[0]) {
+    panic("devices with the same edits disagree")
+  }
+
+  "-- routes on every device\n{listings[0]}"
+}
+
+fn statistics(simulation: Simulation) -> Text {
+  network = simulation.network
+  messages = "{network.sent} sent, {network.lost} lost, {network.repeated} repeated"
+  crashes = "{simulation.crashes}, {simulation.crashes_while_saving} while saving"
+  "ticks: {network.now}; messages: {messages}; crashes: {crashes}"
+}
