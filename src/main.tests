@@ -1,5 +1,6 @@
 // These tests run the real main on a simulated machine.
 import server/scenarios { CommandResult, run_command }
+import ./outing { Outing }
 
 const washout: [u8] = embed "../examples/washout.trails"
 const washout_output: [u8] = embed "../examples/washout.out"
@@ -70,5 +71,18 @@ test "devices that can't sync aren't shown as agreeing" with scenarios {
       == CommandResult { exit_code: 3, stderr: "trails: line 3: {why}" }
     expect run_command("--loss 100 --crash 0", input: ridge)
       == CommandResult { exit_code: 3, stderr: "trails: after the last line: {why}" }
+  })
+}
+
+test "every device prints what the model does, through all the faults" (seed: Int) with scenarios {
+  set_time_limit(120s)
+  outing = Outing(seed, 80)
+  with_tool(() => {
+    result = run_command(
+      "--seed={seed} --loss 30 --repeat 30 --delay 8 --crash 10",
+      input: outing.script(),
+    )
+    expect result.exit_code == 0
+    expect result.stdout == outing.output()
   })
 }
