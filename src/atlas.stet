@@ -77,6 +77,19 @@ pub fn Atlas.points_at(self, path: Name, junction: Place) -> List<Point> {
   points
 }
 
+// The junction that a label means, if it means just one. Hikers who split a path at the same point
+// may well choose the same word for it too, and then that word isn't ambiguous.
+pub fn Atlas.junction_called(self, label: Str) -> Place? {
+  places = @junctions.matches(label).map(name => @junctions.at(name))
+  first = try places.first()
+  if places.all(place => place == first) { first } else { none }
+}
+
 pub fn Atlas.junction_label(self, junction: Place) -> Text {
-  @junction_names[junction].sorted().map(name => @junctions.label(name)).join("/")
+  var labels = @junction_names[junction].sorted().map(name => {
+    if @junction_called(name.word) == junction { name.word } else { @junctions.label(name) }
+  })
+
+  labels.dedup()
+  labels.join("/")
 }

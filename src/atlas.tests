@@ -46,3 +46,11 @@ test "two splits with one name make two junctions" {
   atlas.split_ridge("bo", 700, "saddle")
   expect atlas.label_at(ridge, 400) == "saddle@cy" and atlas.label_at(ridge, 700) == "saddle@bo"
 }
+
+test "two splits with one point and one name make one plain junction" {
+  var atlas = atlas_with_ridge()
+  atlas.split_ridge("cy", 400, "saddle")
+  atlas.split_ridge("bo", 400, "saddle")
+  expect atlas.label_at(ridge, 400) == "saddle"
+  expect atlas.junction_called("saddle") == Place { path: ridge, point: 400 }
+}

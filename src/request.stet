@@ -65,12 +65,15 @@ pub fn Request.to_change(self, atlas: Atlas, author: Str) -> Change {
 }
 
 fn find<T>(directory: Directory<T>, kind: Str, label: Str) -> Name {
-  names = directory.matches(label)
-  if names.size > 1 {
-    fail refusal("{label} could be {names.map(name => directory.label(name)).join(" or ")}")
-  }
+  [name] = directory.matches(label) else fail unclear(directory, kind, label)
+  name
+}
 
-  names.first() else fail refusal("no {kind} is called {label}")
+// Says why a label doesn't pick out one thing.
+fn unclear<T>(directory: Directory<T>, kind: Str, label: Str) -> Refusal {
+  choices = directory.matches(label).map(name => directory.label(name))
+  if choices.is_empty() { return refusal("no {kind} is called {label}") }
+  refusal("{label} could be {choices.join(" or ")}")
 }
 
 // Checks a new name. The characters that it can't have mean something else in a label or a route.
@@ -91,7 +94,7 @@ fn path_reaching(atlas: Atlas, label: Str, point: Point) -> Name {
 }
 
 fn junction(atlas: Atlas, label: Str) -> Place {
-  atlas.junctions.at(find(atlas.junctions, "junction", label))
+  atlas.junction_called(label) else fail unclear(atlas.junctions, "junction", label)
 }
 
 fn path_end(atlas: Atlas, label: Str) -> End {
