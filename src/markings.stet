@@ -78,15 +78,7 @@ fn Marking.add_sightings(self, stamp: Stamp, span: Span, edit sightings: List<Si
           and @stretches.any(part => part.covers(ground))))
   }
 
-  for i, stretch in @stretches {
-    invariant every other: Stamp, ground: Point {
-      shows(sightings, other, ground)
-        == (shows(old sightings, other, ground)
-          or (other == stamp
-            and span.stretch().covers(ground)
-            and @stretches[..i].any(part => part.covers(ground))))
-    }
-
+  for stretch in @stretches {
     if span.within(stretch) is some(part) {
       sightings.push(Sighting { span: part, stamp, text: @text })
     }

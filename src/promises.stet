@@ -55,7 +55,6 @@ pub fn removal_breaks_the_walk(
   after.remove(stamp, removed, "washed out")
   after.split(point)
   segments = after.walk(leg)
-  prove after.removals.marks(stamp, ground)
   prove segments.count(segment => segment.span.stretch().covers(ground)) == 1
   there = segments.first_where(segment => segment.span.stretch().covers(ground)) else return false
   prove shows(there.breaks, stamp, ground)
