@@ -19,3 +19,31 @@
 5. Devices that have heard the same edits show the same thing, whatever order those came in.
 6. An edit that my device has accepted is never lost or applied twice, whatever crashes and
    whatever the network does, and it reaches everyone who stays in touch.
+
+## Other rules that a user would notice
+
+- "Later" means later by a Lamport clock, so an edit beats all that its hiker had heard of. A tie
+  goes to the device whose name sorts last.
+- A path or a redrawn stretch is 1 to 40,000,000 whole metres long. A point may have three decimals,
+  so that a short stretch can still be split finely after it's redrawn as a long one.
+- A redraw spreads its stretch's points evenly. Distances are rounded down to whole metres in a way
+  that always adds up, so a very short segment or break can show as 0 m.
+- A redraw doesn't restore a removed stretch. A broken route's length includes its breaks, and a
+  route may be suggested over a stretch that's known to be removed.
+- A route that only touches the end of a removed stretch isn't broken. Removals that overlap are each
+  shown, and one that crosses a junction is shown on both segments.
+- Two hikers who make the same reversal while apart don't undo each other.
+- Two splits at the same point make one junction. It's printed with both names, as `gap/saddle`, and
+  either name refers to it.
+- If hikers who are apart give one name to different paths, junctions or routes, those stay
+  different things, and become `lake@ann` and `lake@bo`. The bare name is then refused.
+- A new name can't have `@` or `/` in it or begin with `-`. A device's can't have `:`, `|`, `@` or
+  `/`, or begin with `#`. Control characters are allowed only in comments.
+- A device refuses a name that's taken or unknown to it, a point past a path's end, a split at a
+  junction, a reversal that doesn't end at junctions, a restoration where nothing is removed, and a
+  route whose paths don't join its junctions.
+- Nothing can be deleted or renamed, and a route or a note can't be changed once it's made.
+- A device that crashes at random is back within five ticks. If that happens as it saves its hiker's
+  edit, the hiker looks and repeats the edit if it's missing, so the script's line still takes effect
+  once.
+- A sync gives up when no device has learned anything for 10,000 ticks.
