@@ -57,7 +57,7 @@ journal, so 50,000 take about a minute, and much less with `--crash 0`.
 ## What's proved, and what's tested
 
 These are **proved** for every path, and every walk from one of its points to another
-(src/promises.stet states most of them):
+(the claims are in promises, path, markings and survey, in src/):
 
 - A split doesn't change the walk's length. Its segments still run end to end, from the walk's start
   to its finish, and all in its direction.
