@@ -1,121 +1,196 @@
-// A slow, plain model of the spec, which shares no code with the program. It has two paths from the
-// gate to the summit, each six cells long, and works out every cell afresh from a list of deeds.
+// A slow, plain model of the spec, which shares no code with the program. It keeps only a list of
+// deeds, and works out each little cell of a path afresh from them.
 
 pub type Hiker = ann | bo | cy
-pub type Side = east | west
-pub type Mark = Int where 0 <= it <= 6
-pub type Length = Int where 1 <= it <= 40
 
-// The cells from `low` up to `high`, on one path.
-pub data Cells { side: Side, low: Mark, high: Mark } where low < high
+// A path is known by the id of the deed that drew it. Points are counted in thousandths.
+pub data Spot { path: Int, point: Int }
+pub data Ground { path: Int, low: Int, high: Int }
+pub data Way { path: Int, from: Int, to: Int }
 
-pub type Act = split | redraw(Length) | reverse | remove | restore | note | suggest(is_upward: Bool)
+pub type Verb = redraw(metres: Int) | reverse | remove | restore | note
 
-// An edit, with the ids of all the deeds that its hiker had heard of.
-pub data Deed { id: Int, time: Int, hiker: Hiker, act: Act, cells: Cells, seen: Set<Int> }
+pub type Act =
+  | draw(metres: Int, start: Spot, end: Spot)
+  | split(Spot)
+  | mark(Verb, Ground)
+  | suggest
+
+pub type Kind = path | junction | route
+pub type Thing = path(id: Int) | junction(Spot) | route(ways: List<Way>)
+pub data Naming { word: Text, hiker: Hiker, thing: Thing }
+
+// An edit, with the names that it gave, and the ids of all the deeds that its hiker had heard of.
+pub data Deed { id: Int, time: Int, hiker: Hiker, act: Act, namings: List<Naming>, seen: Set<Int> }
 
 // The deeds that one hiker has heard of.
 pub data View { deeds: List<Deed> }
 
-fn Deed.touches(self, side: Side, cell: Int) -> Bool {
-  @cells.side == side and @cells.low <= cell < @cells.high
+pub fn point_text(point: Int) -> Text {
+  "{point / 1000}.{(point % 1000).zero_pad(3)}".without_trailing_zeros()
+}
+
+table Thing.kind(self) -> Kind {
+  :path(_)     => :path
+  :junction(_) => :junction
+  :route(_)    => :route
+}
+
+pub fn View.namings(self, kind: Kind) -> List<Naming> {
+  var found = List<Naming>()
+  for deed in @deeds {
+    found.extend(deed.namings.filter(naming => naming.thing.kind() == kind))
+  }
+
+  found.sorted_by(naming => (naming.word[..], naming.hiker.name))
+}
+
+pub fn View.labels(self, thing: Thing) -> List<Text> {
+  @namings(thing.kind()).filter(naming => naming.thing == thing).map(naming => naming.word)
+}
+
+// The path's last point, and the junctions at its two ends.
+fn View.ends(self, path: Int) -> (Int, Spot, Spot) {
+  deed = @deeds.first_where(known => known.id == path) else panic("the path is known")
+  :draw(metres, start, end) = deed.act else panic("a path's id is that of its drawing")
+  (metres * 1000, start, end)
+}
+
+pub fn View.last_point(self, path: Int) -> Int { @ends(path).0 }
+
+pub fn View.junction_at(self, path: Int, point: Int) -> Spot? {
+  (last, start, end) = @ends(path)
+  spot = Spot { path, point }
+  if point == 0 { return start }
+  if point == last { return end }
+  if @deeds.any(deed => deed.act == :split(spot)) { spot } else { none }
+}
+
+// Each of the path's points that a deed mentions, in rising order. The ground between two of them
+// is a cell, which is known by its low point.
+pub fn View.marks(self, path: Int) -> List<Int> {
+  var marks = Set.of([0, @last_point(path)])
+  for deed in @deeds {
+    if deed.act is :split(spot) and spot.path == path { marks.add(spot.point) }
+    if deed.act is :mark(_, ground) and ground.path == path {
+      marks.extend([ground.low, ground.high])
+    }
+  }
+
+  marks.keys().sorted()
+}
+
+pub fn View.junction_points(self, path: Int) -> List<Int> {
+  @marks(path).filter(point => @junction_at(path, point) is not none)
+}
+
+// What the deed did to a cell, if anything.
+fn Deed.verb_at(self, path: Int, cell: Int) -> Verb? {
+  :mark(verb, ground) = @act else return none
+  if ground.path == path and ground.low <= cell < ground.high { verb } else { none }
 }
 
 fn View.latest(self, is_wanted: fn(Deed) -> Bool) -> Deed? {
   try @deeds.filter(is_wanted).max_by(deed => (deed.time, deed.hiker.name))
 }
 
-// A split is made at the high end of its cells, and names the junction after its id.
-pub fn View.junction_names(self, side: Side, mark: Int) -> List<Text> {
-  if mark == 0 { return ["gate"] }
-  if mark == 6 { return ["summit"] }
-  splits = @deeds.filter(
-    deed => deed.act is :split and deed.cells.side == side and deed.cells.high == mark
-  )
-  splits.map(deed => "j{deed.id}").sorted()
-}
-
-fn View.metres(self, side: Side, cell: Int) -> Int {
-  deed = @latest(each_deed => each_deed.act is :redraw(_) and each_deed.touches(side, cell))
-    else return 1
-  :redraw(length) = deed.act else panic("only redraws were chosen")
-  width = deed.cells.high - deed.cells.low
-  length * (cell + 1 - deed.cells.low) / width - length * (cell - deed.cells.low) / width
+fn View.metres(self, path: Int, low: Int, high: Int) -> Int {
+  deed = @latest(known => known.verb_at(path, low) is some(:redraw(_)))
+    else return high / 1000 - low / 1000
+  :mark(:redraw(metres), ground) = deed.act else panic("only redraws were chosen")
+  width = ground.high - ground.low
+  metres * (high - ground.low) / width - metres * (low - ground.low) / width
 }
 
 // A reversal makes a cell run the other way from how its hiker saw it.
-fn View.runs_upward(self, side: Side, cell: Int) -> Bool {
-  deed = @latest(each_deed => each_deed.act is :reverse and each_deed.touches(side, cell))
-    else return true
-  not View { deeds: @deeds.filter(earlier => deed.seen.has(earlier.id)) }.runs_upward(side, cell)
+fn View.runs_upward(self, path: Int, cell: Int) -> Bool {
+  deed = @latest(known => known.verb_at(path, cell) is some(:reverse)) else return true
+  not View { deeds: @deeds.filter(earlier => deed.seen.has(earlier.id)) }.runs_upward(path, cell)
 }
 
-// Whether a removal or a note is still on a cell.
-pub fn View.stands(self, deed: Deed, side: Side, cell: Int) -> Bool {
-  is_restored = @deeds.any(
-    other => other.act is :restore and other.touches(side, cell) and other.seen.has(deed.id)
-  )
-  deed.touches(side, cell) and not (deed.act is :remove and is_restored)
+// Whether the deed is a removal or a note, as `verb` says, that's still on a cell.
+pub fn View.stands(self, deed: Deed, verb: Verb, path: Int, cell: Int) -> Bool {
+  if deed.verb_at(path, cell) != verb { return false }
+  verb is :note
+    or not @deeds.any(
+      other => other.verb_at(path, cell) is some(:restore) and other.seen.has(deed.id)
+    )
 }
 
 data Listing { lines: List<Text> = [], segments: Int = 0, metres: Int = 0, is_broken: Bool = false }
 
 // Steps one cell at a time, and ends a segment at each junction.
-fn View.walk(self, edit listing: Listing, side: Side, from: Int, to: Int) {
-  var marks: List<Int> = [from], at = from
-  while at != to {
-    at += (to - from).sign()
+fn View.walk(self, edit listing: Listing, way: Way) {
+  rising = @marks(way.path).filter(mark => min(way.from, way.to) <= mark <= max(way.from, way.to))
+  var marks = List<Int>()
+  for at in if way.from < way.to { rising } else { rising.reversed() } {
     marks.push(at)
-    if not @junction_names(side, at).is_empty() {
-      @add_segment(edit listing, side, marks)
+    if marks.size > 1 and @junction_at(way.path, at) is not none {
+      @add_segment(edit listing, way.path, marks)
       marks = [at]
     }
   }
 }
 
-fn View.add_segment(self, edit listing: Listing, side: Side, marks: [Int]) {
+fn View.junction_label(self, path: Int, point: Int) -> Text {
+  @labels(:junction(@junction_at(path, point) else panic("a way ends at junctions"))).join("/")
+}
+
+fn span_text(from: Int, to: Int) -> Text { "{point_text(from)}..{point_text(to)}" }
+
+fn View.add_segment(self, edit listing: Listing, path: Int, marks: [Int]) {
   cells = List.filled_by(marks.size - 1, i => min(marks[i], marks[i + 1]))
-  lengths = cells.map(cell => @metres(side, cell))
+  lengths = List.filled_by(cells.size, i => @metres(path, cells[i], max(marks[i], marks[i + 1])))
   (from, to) = (marks[0], marks[cells.size])
-  (start, end) = (@junction_names(side, from).join("/"), @junction_names(side, to).join("/"))
-  way = if @runs_upward(side, cells[0]) == (from < to) { "forward" } else { "backward" }
+  (start, end) = (@junction_label(path, from), @junction_label(path, to))
+  expect cells.all(cell => @runs_upward(path, cell) == @runs_upward(path, cells[0]))
+  way = if @runs_upward(path, cells[0]) == (from < to) { "forward" } else { "backward" }
+  ground = "{@labels(:path(path))[0]} {span_text(from, to)}"
   listing.segments += 1
   listing.metres += lengths.sum()
-  listing.lines.push(
-    "  {listing.segments}. {start} -> {end}, {lengths.sum()} m {way} on {side.name} {from}..{to}"
-  )
+  listing.lines.push("  {listing.segments}. {start} -> {end}, {lengths.sum()} m {way} on {ground}")
 
-  for (act, label) in [(Act.remove, "BREAK"), (Act.note, "note")] {
-    deeds = @deeds.filter(deed => deed.act == act).sorted_by(deed => (deed.time, deed.hiker.name))
+  deeds = @deeds
+    .filter(deed => deed.act is :mark(_, marked) and marked.path == path)
+    .sorted_by(deed => (deed.time, deed.hiker.name))
+  for (verb, label) in [(Verb.remove, "BREAK"), (Verb.note, "note")] {
+    standing = deeds.map(deed => cells.map(cell => @stands(deed, verb, path, cell)))
     for first in 0..cells.size {
-      for deed in deeds {
-        is_on = cells.map(cell => @stands(deed, side, cell))
+      for i, deed in deeds {
+        is_on = standing[i]
         if not is_on[first] or (first > 0 and is_on[first - 1]) { continue }
         last = first + (is_on[first..].find(false) else cells.size - first)
-        place = "{lengths[..first].sum()} to {lengths[..last].sum()} m after {start}, at {marks[first]}..{marks[last]}"
+        distance = "{lengths[..first].sum()} to {lengths[..last].sum()} m after {start}"
+        place = "{distance}, at {span_text(marks[first], marks[last])}"
         listing.lines.push("       {label} {place}: t{deed.id} ({deed.hiker.name})")
-        if act is :remove { listing.is_broken = true }
+        if verb is :remove { listing.is_broken = true }
       }
     }
   }
 }
 
-fn View.route(self, title: Str, legs: [(Side, Int, Int)]) -> Text {
-  var listing = Listing {}
-  for (side, from, to) in legs { @walk(edit listing, side, from, to) }
-  state = if listing.is_broken { "BROKEN" } else { "continuous" }
-  "route {title}: {listing.metres} m, {state}\n{listing.lines.join("\n")}\n"
+// A path is listed a segment at a time, each in the direction that it runs.
+fn View.ways(self, thing: Thing) -> List<Way> {
+  if thing is :route(ways) { return ways }
+  :path(path) = thing else panic("junctions aren't listed")
+  points = @junction_points(path)
+  List.filled_by(points.size - 1, i => if @runs_upward(path, points[i]) {
+    Way { path, from: points[i], to: points[i + 1] }
+  } else {
+    Way { path, from: points[i + 1], to: points[i] }
+  })
 }
 
-// There's always a loop, up the east path and down the west one.
-pub fn View.routes(self) -> Text {
-  var text = @route("loop by ann", [(:east, 0, 6), (:west, 6, 0)])
-  for deed in @deeds.sorted_by(each_deed => "r{each_deed.id}") {
-    :suggest(is_upward) = deed.act else continue
-    Cells { side, low, high } = deed.cells
-    leg: (Side, Int, Int) = if is_upward { (side, low, high) } else { (side, high, low) }
-    text.add(@route("r{deed.id} by {deed.hiker.name}", [leg]))
+// What `routes` or `paths` prints.
+pub fn View.listing(self, kind: Kind) -> Text {
+  var text = ""
+  for naming in @namings(kind) {
+    var listing = Listing {}
+    for way in @ways(naming.thing) { @walk(edit listing, way) }
+    state = if listing.is_broken { "BROKEN" } else { "continuous" }
+    title = "{kind.name} {naming.word} by {naming.hiker.name}"
+    text.add("{title}: {listing.metres} m, {state}\n{listing.lines.join("\n")}\n")
   }
 
-  text
+  if text.is_empty() { "no {kind.name}s\n" } else { text }
 }

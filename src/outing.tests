@@ -1,65 +1,45 @@
-// Makes up a script in which three hikers edit the model's two paths, and what it should print.
+// Makes up a script in which three hikers draw and edit a network, and what it should print.
 import random { Rng }
-import ./model { Act, Cells, Deed, Hiker, Side, View }
+import ./model { Deed, Hiker, Kind, Thing, Verb, View }
+import ./wish { Turn, Wish }
 
 pub type Outing {
-  lines: List<Text>,
+  rng: Rng,
+  lines: List<Text> = ["devices ann bo cy"],
   printed: Text = "",
-  deeds: List<Deed> = [],  // A deed's id is its position here.
-  heard: List<Set<Int>>,   // The ids that each hiker has heard of.
+  deeds: List<Deed> = [],                         // A deed's id is its position here.
+  heard: List<Set<Int>> = [Set(), Set(), Set()],  // The ids that each hiker has heard of.
 }
 
+// Everyone starts with a loop round two paths, so that there's ground for their edits to clash on.
 pub fn Outing.new(seed: Int, steps: Int) -> Outing {
-  var rng = random.new(seed)
-  var outing = Outing {
-    lines: [
-      "devices ann bo cy",
-      "ann: draw east gate summit 6",
-      "ann: draw west gate summit 6",
-      "ann: suggest loop gate east summit west gate",
-      "sync",
-    ],
-    heard: [Set(), Set(), Set()],
-  }
-
-  for _ in 0..steps {
-    hiker = Hiker.all[rng.below(3)]
-    match rng.below(10) {
-      0 | 1 => outing.sync_without(hiker)
-      2 => outing.lines.extend(["crash {hiker.name}", "restart {hiker.name}"])
-      3 => outing.look(hiker)
-      else => outing.attempt(hiker, any_act(edit rng), any_cells(edit rng))
-    }
-  }
-
+  var outing = Outing { rng: random.new(seed) }
+  outing.attempt(:ann, :draw("east", "gate", "summit", 6))
+  outing.attempt(:ann, :draw("west", "gate", "summit", 6))
+  outing.attempt(:ann, :suggest("loop", "gate", [
+    Turn { path: "east", is_downward: false, to: "summit" },
+    Turn { path: "west", is_downward: false, to: "gate" },
+  ]))
+  outing.sync_without(:bo)
+  outing.sync_without(:cy)
+  for _ in 0..steps { outing.step() }
   outing
 }
 
 pub fn Outing.script(self) -> Text { @lines.join("\n") }
 
 pub fn Outing.output(self) -> Text {
-  "{@printed}-- routes on every device\n{View { deeds: @deeds }.routes()}"
+  "{@printed}-- routes on every device\n{View { deeds: @deeds }.listing(:route)}"
 }
 
-fn any_act(edit rng: Rng) -> Act {
-  match rng.below(9) {
-    0 => :split
-    1 | 2 => :redraw(1 + rng.below(40))
-    3 | 4 => :reverse
-    5 => :remove
-    6 => :restore
-    7 => :note
-    else => :suggest(rng.chance(0.5))
-  }
-}
-
-fn any_cells(edit rng: Rng) -> Cells {
-  marks = rng.sample([0, 0, 1, 2, 3, 4, 5, 6, 6], 2).sorted()
-  side = Side.all[rng.below(2)]
-  if marks[0] == marks[1] {
-    Cells { side, low: 0, high: 6 }
-  } else {
-    Cells { side, low: marks[0], high: marks[1] }
+fn Outing.step(edit self) {
+  hiker = Hiker.all[@rng.below(3)]
+  match @rng.below(20) {
+    0..=2 => @sync_without(hiker)
+    3 => @lines.extend(["crash {hiker.name}", "restart {hiker.name}"])
+    4 => @look(hiker, :route)
+    5 => @look(hiker, :path)
+    else => @attempt(hiker, any_wish(edit @rng, @view(hiker), @deeds.size))
   }
 }
 
@@ -75,44 +55,114 @@ fn Outing.sync_without(edit self, absent: Hiker) {
   @heard[b] = both
 }
 
-fn Outing.look(edit self, hiker: Hiker) {
-  @lines.push("{hiker.name}: routes")
-  @printed.add(
-    "-- routes on {hiker.name}'s device, at line {@lines.size}\n{@view(hiker).routes()}\n"
-  )
+fn Outing.look(edit self, hiker: Hiker, kind: Kind) {
+  @lines.push("{hiker.name}: {kind.name}s")
+  heading = "-- {kind.name}s on {hiker.name}'s device, at line {@lines.size}"
+  @printed.add("{heading}\n{@view(hiker).listing(kind)}\n")
 }
 
-fn Outing.attempt(edit self, hiker: Hiker, act: Act, cells: Cells) {
+fn Outing.attempt(edit self, hiker: Hiker, wish: Wish) {
   view = @view(hiker)
+  id = @deeds.size
+  grant = wish.grant(view, hiker, id) else return
+  @lines.push("{hiker.name}: {wish.words(id)}")
   time = (view.deeds.map(deed => deed.time).max() else 0) + 1
-  deed = Deed { id: @deeds.size, time, hiker, act, cells, seen: @heard[Int(hiker)] }
-  words = request_for(deed, view) else return
-  @lines.push("{hiker.name}: {words}")
-  @heard[Int(hiker)].add(deed.id)
-  @deeds.push(deed)
+  seen = copy @heard[Int(hiker)]
+  @deeds.push(Deed { id, time, hiker, act: grant.act, namings: grant.namings, seen })
+  @heard[Int(hiker)].add(id)
 }
 
-// Returns none if the hiker's device should refuse the deed.
-fn request_for(deed: Deed, view: View) -> Text? {
-  Cells { side, low, high } = deed.cells
-  place = "{side.name} {low}..{high}"
-  (lower, upper) = (view.junction_names(side, low), view.junction_names(side, high))
-  match deed.act {
-    :split => if upper.is_empty() { "split {side.name} {high} j{deed.id}" } else { none }
-    :redraw(length) => "redraw {place} {length}"
-    :reverse => if lower.is_empty() or upper.is_empty() { none } else { "reverse {place}" }
-    :remove => "remove {place} t{deed.id}"
-    :note => "note {place} t{deed.id}"
-    :restore => {
-      cells = List.filled_by(high - low, i => low + i)
-      removals = view.deeds.filter(other => other.act is :remove)
-      if removals.any(removal => cells.any(cell => view.stands(removal, side, cell))) {
-        "restore {place}"
-      } else {
-        none
-      }
-    }
-    :suggest(true) => "suggest r{deed.id} {try lower.first()} {side.name} {try upper.last()}"
-    :suggest(false) => "suggest r{deed.id} {try upper.first()} {side.name} {try lower.last()}"
+fn pick<T: Copy + Owned>(edit rng: Rng, choices: [T]) -> T {
+  rng.choice(choices) else panic("there's something to choose")
+}
+
+fn any_label(edit rng: Rng, view: View, thing: Thing) -> Text { pick(edit rng, view.labels(thing)) }
+
+fn label_at(edit rng: Rng, view: View, path: Int, point: Int) -> Text {
+  junction = view.junction_at(path, point) else panic("a junction's point was chosen")
+  any_label(edit rng, view, :junction(junction))
+}
+
+fn paths_in(view: View) -> List<Int> {
+  view.deeds.filter(deed => deed.act is :draw(_, _, _)).map(deed => deed.id)
+}
+
+// It's often a point that's been used, so that edits meet and overlap, or a thousandth from one.
+fn any_point(edit rng: Rng, view: View, path: Int) -> Int {
+  last = view.last_point(path)
+  match rng.below(8) {
+    0..=2 => pick(edit rng, view.marks(path))
+    3 => (pick(edit rng, view.marks(path)) + pick(edit rng, [-1, 1])).abs()
+    4 => rng.below(last + 1)
+    else => last / 1000 * rng.below(7) / 6 * 1000
   }
+}
+
+fn any_length(edit rng: Rng) -> Int {
+  if rng.chance(0.1) { 40_000_000 } else { 1 + rng.below(40) }
+}
+
+fn any_wish(edit rng: Rng, view: View, id: Int) -> Wish {
+  paths = paths_in(view)
+  path = if rng.chance(0.4) { paths[0] } else { pick(edit rng, paths) }
+  label = any_label(edit rng, view, :path(path))
+  verb: Verb = match rng.below(16) {
+    0 | 1 => return any_drawing(edit rng, view, path, id)
+    2..=4 => return :split(label, any_point(edit rng, view, path), "j{id}")
+    5 | 6 => return any_route(edit rng, view, path, "r{id}")
+    7 => return :reverse_all(label)
+    8 | 9 => :reverse
+    10 | 11 => :redraw(any_length(edit rng))
+    12 => :remove
+    13 | 14 => :restore
+    else => :note
+  }
+
+  ends = if verb is :reverse {
+    rng.sample(view.junction_points(path), 2).sorted()
+  } else {
+    List.filled_by(2, _ => any_point(edit rng, view, path)).sorted()
+  }
+
+  if ends[0] < ends[1] {
+    :mark(verb, label, ends[0], ends[1])
+  } else {
+    :mark(verb, label, 0, view.last_point(path))
+  }
+}
+
+// Each end is new or is one of the junctions on `path`. Some are rings.
+fn any_drawing(edit rng: Rng, view: View, path: Int, id: Int) -> Wish {
+  ends = ["a{id}", "b{id}"].map(word => if rng.chance(0.3) {
+    word
+  } else {
+    label_at(edit rng, view, path, pick(edit rng, view.junction_points(path)))
+  })
+
+  :draw("p{id}", ends[0], ends[if rng.chance(0.2) { 0 } else { 1 }], any_length(edit rng))
+}
+
+// Wanders from a junction on `first`, along up to four paths.
+fn any_route(edit rng: Rng, view: View, first: Int, word: Str) -> Wish {
+  var path = first, point = pick(edit rng, view.junction_points(first)), turns = List<Turn>()
+  start = label_at(edit rng, view, path, point)
+  for _ in 0..1 + rng.below(4) {
+    here = view.junction_at(path, point)
+    exits = paths_in(view).flat_map(other => {
+      view.marks(other)
+        .filter(mark => view.junction_at(other, mark) == here)
+        .map(mark => (other, mark))
+    })
+
+    (next, from) = pick(edit rng, exits)
+    (path, point) =
+      (next, pick(edit rng, view.junction_points(next).filter(other => other != from)))
+    turns.push(Turn {
+      path: any_label(edit rng, view, :path(path)),
+      is_downward: point < from and rng.chance(0.5),
+      to: label_at(edit rng, view, path, point),
+    })
+  }
+
+  :suggest(word, start, turns)
 }
