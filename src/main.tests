@@ -74,15 +74,23 @@ test "devices that can't sync aren't shown as agreeing" with scenarios {
   })
 }
 
+fn refused_lines(stderr: Str) -> List<Int> {
+  stderr.lines().filter_map(line => {
+    (number, rest) = (try line.strip_prefix("trails: line ")).cut(':')
+    if (try rest).starts_with(" refused: ") { number.to_int() } else { none }
+  })
+}
+
 test "every device prints what the model does, through all the faults" (seed: Int) with scenarios {
   set_time_limit(120s)
-  outing = Outing(seed, 80)
+  outing = Outing(seed, 120)
   with_tool(() => {
     result = run_command(
       "--seed={seed} --loss 30 --repeat 30 --delay 8 --crash 10",
       input: outing.script(),
     )
-    expect result.exit_code == 0
+    expect result.exit_code == if outing.refused.is_empty() { 0 } else { 1 }
+    expect refused_lines(result.stderr) == outing.refused
     expect result.stdout == outing.output()
   })
 }

@@ -17,7 +17,7 @@ pub type Act =
   | suggest
 
 pub type Kind = path | junction | route
-pub type Thing = path(id: Int) | junction(Spot) | route(ways: List<Way>)
+pub type Thing = path(id: Int) | junction(Spot) | route(id: Int, ways: List<Way>)
 pub data Naming { word: Text, hiker: Hiker, thing: Thing }
 
 // An edit, with the names that it gave, and the ids of all the deeds that its hiker had heard of.
@@ -30,10 +30,10 @@ pub fn point_text(point: Int) -> Text {
   "{point / 1000}.{(point % 1000).zero_pad(3)}".without_trailing_zeros()
 }
 
-table Thing.kind(self) -> Kind {
+pub table Thing.kind(self) -> Kind {
   :path(_)     => :path
   :junction(_) => :junction
-  :route(_)    => :route
+  :route(_, _) => :route
 }
 
 pub fn View.namings(self, kind: Kind) -> List<Naming> {
@@ -45,8 +45,25 @@ pub fn View.namings(self, kind: Kind) -> List<Naming> {
   found.sorted_by(naming => (naming.word[..], naming.hiker.name))
 }
 
+// The different things that have been given a word.
+pub fn View.meanings(self, kind: Kind, word: Str) -> List<Thing> {
+  var things = List<Thing>()
+  for naming in @namings(kind) {
+    if naming.word == word { things.push_unique(naming.thing) }
+  }
+
+  things
+}
+
+pub fn Naming.in_full(self) -> Text { "{@word}@{@hiker.name}" }
+
+fn View.label(self, naming: Naming) -> Text {
+  if @meanings(naming.thing.kind(), naming.word).size == 1 { naming.word } else { naming.in_full() }
+}
+
 pub fn View.labels(self, thing: Thing) -> List<Text> {
-  @namings(thing.kind()).filter(naming => naming.thing == thing).map(naming => naming.word)
+  namings = @namings(thing.kind()).filter(naming => naming.thing == thing)
+  Set.of(namings.map(naming => @label(naming))).keys()
 }
 
 // The path's last point, and the junctions at its two ends.
@@ -171,7 +188,7 @@ fn View.add_segment(self, edit listing: Listing, path: Int, marks: [Int]) {
 
 // A path is listed a segment at a time, each in the direction that it runs.
 fn View.ways(self, thing: Thing) -> List<Way> {
-  if thing is :route(ways) { return ways }
+  if thing is :route(_, ways) { return ways }
   :path(path) = thing else panic("junctions aren't listed")
   points = @junction_points(path)
   List.filled_by(points.size - 1, i => if @runs_upward(path, points[i]) {
@@ -188,7 +205,7 @@ pub fn View.listing(self, kind: Kind) -> Text {
     var listing = Listing {}
     for way in @ways(naming.thing) { @walk(edit listing, way) }
     state = if listing.is_broken { "BROKEN" } else { "continuous" }
-    title = "{kind.name} {naming.word} by {naming.hiker.name}"
+    title = "{kind.name} {@label(naming)} by {naming.hiker.name}"
     text.add("{title}: {listing.metres} m, {state}\n{listing.lines.join("\n")}\n")
   }
 

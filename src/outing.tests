@@ -3,10 +3,13 @@ import random { Rng }
 import ./model { Deed, Hiker, Kind, Thing, Verb, View }
 import ./wish { Turn, Wish }
 
+const max_metres = 40_000_000  // A script with a higher point or length is malformed.
+
 pub type Outing {
   rng: Rng,
   lines: List<Text> = ["devices ann bo cy"],
   printed: Text = "",
+  pub readonly refused: List<Int> = [],           // The numbers of the lines.
   deeds: List<Deed> = [],                         // A deed's id is its position here.
   heard: List<Set<Int>> = [Set(), Set(), Set()],  // The ids that each hiker has heard of.
 }
@@ -39,7 +42,20 @@ fn Outing.step(edit self) {
     3 => @lines.extend(["crash {hiker.name}", "restart {hiker.name}"])
     4 => @look(hiker, :route)
     5 => @look(hiker, :path)
-    else => @attempt(hiker, any_wish(edit @rng, @view(hiker), @deeds.size))
+    else => {
+      wish = any_wish(edit @rng, @view(hiker), @deeds.size)
+      @attempt(hiker, wish)
+      if @rng.chance(0.15) { @echo(Hiker.all[@rng.below(3)], wish) }
+    }
+  }
+}
+
+// Has a hiker make the edit that's just been made, which they may not have heard of.
+fn Outing.echo(edit self, hiker: Hiker, wish: Wish) {
+  if wish is :split(path, point, _) and @rng.chance(0.5) {
+    @attempt(hiker, :split(path, point, "twin{@deeds.size}"))
+  } else {
+    @attempt(hiker, wish)
   }
 }
 
@@ -64,8 +80,8 @@ fn Outing.look(edit self, hiker: Hiker, kind: Kind) {
 fn Outing.attempt(edit self, hiker: Hiker, wish: Wish) {
   view = @view(hiker)
   id = @deeds.size
-  grant = wish.grant(view, hiker, id) else return
   @lines.push("{hiker.name}: {wish.words(id)}")
+  grant = wish.grant(view, hiker, id) else return @refused.push(@lines.size)
   time = (view.deeds.map(deed => deed.time).max() else 0) + 1
   seen = copy @heard[Int(hiker)]
   @deeds.push(Deed { id, time, hiker, act: grant.act, namings: grant.namings, seen })
@@ -76,7 +92,21 @@ fn pick<T: Copy + Owned>(edit rng: Rng, choices: [T]) -> T {
   rng.choice(choices) else panic("there's something to choose")
 }
 
-fn any_label(edit rng: Rng, view: View, thing: Thing) -> Text { pick(edit rng, view.labels(thing)) }
+// It's mostly one that the device prints, but may be ambiguous, or name any hiker as its author.
+fn any_label(edit rng: Rng, view: View, thing: Thing) -> Text {
+  label = pick(edit rng, view.labels(thing))
+  word = label.cut('@').0
+  match rng.below(30) {
+    0 | 1 => word
+    2 => "{word}@{pick(edit rng, Hiker.all).name}"
+    else => label
+  }
+}
+
+// It's sometimes one that another hiker may choose too, or has given to another kind of thing.
+fn any_word(edit rng: Rng, fresh: Str) -> Text {
+  if rng.chance(0.8) { fresh } else { pick(edit rng, ["lake", "hut", "lake2"]) }
+}
 
 fn label_at(edit rng: Rng, view: View, path: Int, point: Int) -> Text {
   junction = view.junction_at(path, point) else panic("a junction's point was chosen")
@@ -92,14 +122,14 @@ fn any_point(edit rng: Rng, view: View, path: Int) -> Int {
   last = view.last_point(path)
   match rng.below(8) {
     0..=2 => pick(edit rng, view.marks(path))
-    3 => (pick(edit rng, view.marks(path)) + pick(edit rng, [-1, 1])).abs()
+    3 => (pick(edit rng, view.marks(path)) + pick(edit rng, [-1, 1])).clamp(0, max_metres * 1000)
     4 => rng.below(last + 1)
     else => last / 1000 * rng.below(7) / 6 * 1000
   }
 }
 
 fn any_length(edit rng: Rng) -> Int {
-  if rng.chance(0.1) { 40_000_000 } else { 1 + rng.below(40) }
+  if rng.chance(0.1) { max_metres } else { 1 + rng.below(40) }
 }
 
 fn any_wish(edit rng: Rng, view: View, id: Int) -> Wish {
@@ -108,17 +138,17 @@ fn any_wish(edit rng: Rng, view: View, id: Int) -> Wish {
   label = any_label(edit rng, view, :path(path))
   verb: Verb = match rng.below(16) {
     0 | 1 => return any_drawing(edit rng, view, path, id)
-    2..=4 => return :split(label, any_point(edit rng, view, path), "j{id}")
-    5 | 6 => return any_route(edit rng, view, path, "r{id}")
+    2..=4 => return :split(label, any_point(edit rng, view, path), any_word(edit rng, "j{id}"))
+    5 | 6 => return any_route(edit rng, view, path, any_word(edit rng, "r{id}"))
     7 => return :reverse_all(label)
     8 | 9 => :reverse
     10 | 11 => :redraw(any_length(edit rng))
-    12 => :remove
-    13 | 14 => :restore
+    12 | 13 => :remove
+    14 => :restore
     else => :note
   }
 
-  ends = if verb is :reverse {
+  ends = if verb is :reverse and rng.chance(0.9) {
     rng.sample(view.junction_points(path), 2).sorted()
   } else {
     List.filled_by(2, _ => any_point(edit rng, view, path)).sorted()
@@ -134,12 +164,13 @@ fn any_wish(edit rng: Rng, view: View, id: Int) -> Wish {
 // Each end is new or is one of the junctions on `path`. Some are rings.
 fn any_drawing(edit rng: Rng, view: View, path: Int, id: Int) -> Wish {
   ends = ["a{id}", "b{id}"].map(word => if rng.chance(0.3) {
-    word
+    any_word(edit rng, word)
   } else {
     label_at(edit rng, view, path, pick(edit rng, view.junction_points(path)))
   })
 
-  :draw("p{id}", ends[0], ends[if rng.chance(0.2) { 0 } else { 1 }], any_length(edit rng))
+  word = any_word(edit rng, "p{id}")
+  :draw(word, ends[0], ends[if rng.chance(0.2) { 0 } else { 1 }], any_length(edit rng))
 }
 
 // Wanders from a junction on `first`, along up to four paths.
@@ -154,15 +185,35 @@ fn any_route(edit rng: Rng, view: View, first: Int, word: Str) -> Wish {
         .map(mark => (other, mark))
     })
 
-    (next, from) = pick(edit rng, exits)
+    (next, from) = if rng.chance(0.05) { (first, 0) } else { pick(edit rng, exits) }
     (path, point) =
       (next, pick(edit rng, view.junction_points(next).filter(other => other != from)))
     turns.push(Turn {
       path: any_label(edit rng, view, :path(path)),
-      is_downward: point < from and rng.chance(0.5),
+      is_downward: rng.chance(if point < from { 0.5 } else { 0.05 }),
       to: label_at(edit rng, view, path, point),
     })
   }
 
   :suggest(word, start, turns)
+}
+
+test "outings meet the rare cases that they're meant to" {
+  outings = List.filled_by(20, seed => Outing(seed, 120))
+  output = outings.map(outing => outing.output()).join("")
+  for sign in ["path lake@", "route lake@", "-> lake@", "/twin", "BREAK", ", continuous"] {
+    expect output.contains(sign)
+  }
+
+  refused =
+    outings.flat_map(outing => outing.refused.map(line => outing.lines[line - 1])).join("\n")
+  for verb in ["draw", "split", "redraw", "reverse", "remove", "restore", "note", "suggest"] {
+    expect refused.contains(": {verb} ")
+  }
+
+  deeds = outings.flat_map(outing => outing.deeds)
+  expect deeds.size > 2 * outings.sum(outing => outing.refused.size)
+  expect deeds.count(deed => deed.act is :mark(:restore, _)) > outings.size
+  expect deeds.any(deed => deed.act is :draw(_, start, end) and start == end)
+  expect deeds.any(deed => deed.act is :draw(_, start, _) and start.point % 1000 != 0)
 }

@@ -80,17 +80,18 @@ pub fn Wish.grant(self, view: View, hiker: Hiker, id: Int) -> Grant? {
         here = there
       }
 
-      Grant { act: :suggest, namings: [Naming { word, hiker, thing: :route(ways) }] }
+      Grant { act: :suggest, namings: [Naming { word, hiker, thing: :route(id, ways) }] }
     }
   }
 }
 
 fn unused(view: View, kind: Kind, word: Str) -> Text? {
-  if view.namings(kind).any(naming => naming.word == word) { none } else { word }
+  if word.has('@') or not view.meanings(kind, word).is_empty() { none } else { word }
 }
 
 fn called(view: View, kind: Kind, label: Str) -> Thing? {
-  (try view.namings(kind).first_where(naming => naming.word == label)).thing
+  if view.meanings(kind, label) is [thing] { return thing }
+  (try view.namings(kind).first_where(naming => naming.in_full() == label)).thing
 }
 
 fn path_called(view: View, label: Str) -> Int? {
