@@ -1,6 +1,6 @@
 // These tests run the real main on a simulated machine.
 import server/scenarios { CommandResult, run_command }
-import ./outing { Outing }
+import ./outing { Outing, max_delay }
 
 const washout: [u8] = embed "../examples/washout.trails"
 const washout_output: [u8] = embed "../examples/washout.out"
@@ -86,7 +86,7 @@ test "every device prints what the model does, through all the faults" (seed: In
   outing = Outing(seed, 120)
   with_tool(() => {
     result = run_command(
-      "--seed={seed} --loss 30 --repeat 30 --delay 8 --crash 10",
+      "--seed={seed} --loss 30 --repeat 30 --delay {max_delay} --crash 10",
       input: outing.script(),
     )
     expect result.exit_code == if outing.refused.is_empty() { 0 } else { 1 }

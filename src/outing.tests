@@ -5,6 +5,8 @@ import ./wish { Turn, Wish }
 
 const max_metres = 40_000_000  // A script with a higher point or length is malformed.
 
+pub const max_delay = 8  // The most ticks that a message may take when the script is played.
+
 pub type Outing {
   rng: Rng,
   lines: List<Text> = ["devices ann bo cy"],
@@ -37,17 +39,20 @@ pub fn Outing.output(self) -> Text {
 
 fn Outing.step(edit self) {
   hiker = Hiker.all[@rng.below(3)]
-  match @rng.below(20) {
-    0..=2 => @sync_without(hiker)
+  match @rng.below(24) {
+    0 | 1 => @sync_without(hiker)
+    2 => @sync_while_off(hiker)
     3 => @lines.extend(["crash {hiker.name}", "restart {hiker.name}"])
     4 => @look(hiker, :route)
     5 => @look(hiker, :path)
-    else => {
-      wish = any_wish(edit @rng, @view(hiker), @deeds.size)
-      @attempt(hiker, wish)
-      if @rng.chance(0.15) { @echo(Hiker.all[@rng.below(3)], wish) }
-    }
+    else => @improvise(hiker)
   }
+}
+
+pub fn Outing.improvise(edit self, hiker: Hiker) {
+  wish = any_wish(edit @rng, @view(hiker), @deeds.size)
+  @attempt(hiker, wish)
+  if @rng.chance(0.15) { @echo(Hiker.all[@rng.below(3)], wish) }
 }
 
 // Has a hiker make the edit that's just been made, which they may not have heard of.
@@ -59,16 +64,34 @@ fn Outing.echo(edit self, hiker: Hiker, wish: Wish) {
   }
 }
 
-fn Outing.view(self, hiker: Hiker) -> View {
+pub fn Outing.view(self, hiker: Hiker) -> View {
   View { deeds: @deeds.filter(deed => @heard[Int(hiker)].has(deed.id)) }
 }
 
 fn Outing.sync_without(edit self, absent: Hiker) {
   @lines.extend(["partition {absent.name}", "sync"])
+  @share_without(absent)
+}
+
+// The device that's off refuses its hiker. The `run` lets any replies that are on their way to it
+// arrive, and be dropped, so that the model needn't guess whether it gets them later.
+fn Outing.sync_while_off(edit self, absent: Hiker) {
+  @lines.extend(["heal", "crash {absent.name}", "{absent.name}: note east 0..1 lost"])
+  @refused.push(@lines.size)
+  @lines.extend(["sync", "run {2 * max_delay}", "restart {absent.name}"])
+  @share_without(absent)
+}
+
+fn Outing.share_without(edit self, absent: Hiker) {
   (a, b) = ((Int(absent) + 1) % 3, (Int(absent) + 2) % 3)
   both = @heard[a].union(@heard[b])
   @heard[a] = both
   @heard[b] = both
+}
+
+// Notes what has reached a hiker's device, where the script leaves that to chance.
+pub fn Outing.hear(edit self, hiker: Hiker, has_arrived: fn(Deed) -> Bool) {
+  @heard[Int(hiker)].extend(@deeds.filter(has_arrived).map(deed => deed.id))
 }
 
 fn Outing.look(edit self, hiker: Hiker, kind: Kind) {

@@ -1,0 +1,52 @@
+import random
+import ./model { Hiker }
+import ./outing { Outing }
+import ./stamp { Stamp }
+
+const harsh = Faults { loss: 30, repeat: 30, delay: 8, crash: 10 }
+
+// Plays the outing's lines from the one at `start`, and returns how many it has.
+fn catch_up(edit simulation: Simulation, outing: Outing, start: Int) -> Int {
+  lines = script.parse(outing.script()).lines
+  for line in lines[start..] {
+    is_refused = {
+      perform(edit simulation, line)
+      false
+    } catch Refusal(_) {
+      true
+    }
+
+    expect is_refused == outing.refused.has(line.number)
+  }
+
+  lines.size
+}
+
+// Nobody waits for a sync here, so hikers build on whichever edits have happened to reach them.
+test "in the middle of a sync, a device shows just the edits that it has" (seed: Int) {
+  set_time_limit(120s)
+  var rng = random.new(seed), outing = Outing(seed, 0)
+  var simulation = Simulation(["ann", "bo", "cy"], harsh, seed)
+  var played = catch_up(edit simulation, outing, 0)
+  for step in 0..80 {
+    outing.improvise(Hiker.all[rng.below(3)])
+    played = catch_up(edit simulation, outing, played)
+    for _ in 0..rng.below(4) { simulation.tick() }
+    for index, hiker in Hiker.all {
+      device = simulation.device(index)
+      outing.hear(hiker, deed => device.history.has(Stamp {
+        time: deed.time,
+        author: deed.hiker.name,
+      }))
+
+      view = outing.view(hiker)
+      ids = Set.of(view.deeds.map(deed => deed.id))
+      expect device.history.size == ids.size
+      expect view.deeds.all(deed => ids.has_all(deed.seen))
+      if step % 10 == 9 {
+        expect report.routes(device.atlas) == view.listing(:route)
+        expect report.paths(device.atlas) == view.listing(:path)
+      }
+    }
+  }
+}
