@@ -1,18 +1,61 @@
 // A value for every part of a path, such as its length or its direction. Where edits overlap, the
 // later stamp wins, so the order in which they arrive doesn't matter.
+part proofs/layer
+
 import ./stamp { Stamp }
 import ./stretch { Point, Stretch }
 
 pub data Patch<T> { stretch: Stretch, stamp: Stamp, value: T }
 
-// The patches are in rising order, and cover the path exactly once.
 pub type Layer<T> { pub readonly patches: List<Patch<T>> }
+  claim @patches.size > 0 and is_row(@patches)
+
+// Whether the patches are in rising order, with no gap or overlap.
+pub spec fn is_row<T>(patches: [Patch<T>]) -> Bool {
+  (every i in 1..patches.size { patches[i - 1].stretch.high == patches[i].stretch.low })
+    and every j in 0..patches.size {
+      every i in 0..j { patches[i].stretch.high <= patches[j].stretch.low }
+    }
+}
+
+// Whether the layer begins and ends where `whole` does, and so covers it exactly once.
+pub spec fn Layer.spans<T>(self, whole: Stretch) -> Bool {
+  @patches[0].stretch.low == whole.low and @patches[@patches.size - 1].stretch.high == whole.high
+}
+
+// The stamp and the value that are on top at this ground. It's none past the path's end.
+pub spec fn Layer.top<T>(self, ground: Point) -> (Stamp, T)? { top_of(@patches, ground) }
+
+spec fn top_of<T>(patches: [Patch<T>], ground: Point) -> (Stamp, T)? {
+  last = try patches.last()
+  if last.stretch.covers(ground) {
+    (last.stamp, last.value)
+  } else {
+    top_of(patches[..patches.size - 1], ground)
+  }
+}
+
+// What's on top at this ground once `new` has been painted there.
+pub spec fn repainted<T>(top: (Stamp, T)?, new: Patch<T>, ground: Point) -> (Stamp, T)? {
+  (stamp, _) = try top
+  if new.stretch.covers(ground) and not stamp > new.stamp { (new.stamp, new.value) } else { top }
+}
 
 // `base` has to cover the whole path.
-pub fn Layer.new<T>(take base: Patch<T>) -> Layer<T> { Layer { patches: [base] } }
+pub fn Layer.new<T>(take base: Patch<T>) -> Layer<T> {
+  claim identical(result.patches, [old base])
+
+  Layer { patches: [base] }
+}
 
 // The patches that have ground in common with `stretch`, as a range of positions.
 fn Layer.positions(self, stretch: Stretch) -> (Int, Int) {
+  claim 0 <= result.0 <= result.1 <= @patches.size
+  claim every i, patch in @patches {
+    (i < result.0) == (patch.stretch.high <= stretch.low)
+      and (i < result.1) == (patch.stretch.low < stretch.high)
+  }
+
   first = @patches.partition_point(patch => patch.stretch.high <= stretch.low)
   (first, first + @patches[first..].partition_point(patch => patch.stretch.low < stretch.high))
 }
@@ -23,30 +66,123 @@ pub fn Layer.over(self, stretch: Stretch) -> [Patch<T>] {
   @patches[first..end]
 }
 
-// Lays `new` over whatever is older than it, and under whatever is later.
-pub fn Layer.paint<T: Copy + Owned>(edit self, new: Patch<T>) {
+// Lays `new` under whatever is later than it, and over the rest.
+pub fn Layer.paint<T: Copy + Owned + Equal>(edit self, new: Patch<T>) {
   from new
+  claim every whole: Stretch { @spans(whole) == (old self).spans(whole) }
+  claim every ground: Point {
+    @top(ground) == repainted((old self).top(ground), new, ground)
+  }
 
   (first, end) = @positions(new.stretch)
   var painted = List<Patch<T>>()
-  for patch in @patches[first..end] {
-    if patch.stamp > new.stamp {
-      painted.push(patch)
-      continue
+  for i in first..end {
+    invariant is_row(painted) and (painted.size == 0) == (i == first)
+    invariant if i > first {
+      painted[0].stretch.low == @patches[first].stretch.low
+        and painted[painted.size - 1].stretch.high == @patches[i - 1].stretch.high
     }
 
-    common = patch.stretch.overlap(new.stretch) else panic("only overlapping patches were chosen")
-    if patch.stretch.below(common.low) is some(stretch) { painted.push(Patch { ..patch, stretch }) }
-    if edit painted.last() is some(last) and last.stamp == new.stamp {
-      last.stretch = Stretch { low: last.stretch.low, high: common.high }
-    } else {
-      painted.push(Patch { ..new, stretch: common })
+    invariant every ground: Point {
+      top_of(painted, ground) == repainted(top_of(@patches[first..i], ground), new, ground)
     }
 
-    if patch.stretch.above(common.high) is some(stretch) {
-      painted.push(Patch { ..patch, stretch })
-    }
+    add_painted(edit painted, @patches[i], new)
   }
 
+  proof splice(@patches, first, end, painted, new)
   @patches.replace_range(first, end, painted)
+}
+
+// Adds what `patch` becomes when `new` is painted on it.
+fn add_painted<T: Copy + Owned + Equal>(edit row: List<Patch<T>>, patch: Patch<T>, new: Patch<T>) {
+  from patch, new
+  proved require is_row(row)
+    and (row.size == 0 or row[row.size - 1].stretch.high == patch.stretch.low)
+  proved require patch.stretch.overlap(new.stretch) is not none
+  claim row.size > 0 and is_row(row) and row[row.size - 1].stretch.high == patch.stretch.high
+  claim row[0].stretch.low
+    == if old row.size == 0 { patch.stretch.low } else { (old row)[0].stretch.low }
+  claim every ground: Point {
+    top_of(row, ground)
+      == if patch.stretch.covers(ground) {
+        repainted((patch.stamp, patch.value), new, ground)
+      } else {
+        top_of(old row, ground)
+      }
+  }
+
+  if patch.stamp > new.stamp { return add(edit row, patch) }
+
+  common = patch.stretch.overlap(new.stretch) else panic("only overlapping patches were chosen")
+  if patch.stretch.below(common.low) is some(stretch) { add(edit row, Patch { ..patch, stretch }) }
+  add(edit row, Patch { ..new, stretch: common })
+  if patch.stretch.above(common.high) is some(stretch) { add(edit row, Patch { ..patch, stretch }) }
+}
+
+// Adds a patch to the end of a row, or lengthens the last one if it's from the same edit.
+fn add<T: Copy + Owned + Equal>(edit row: List<Patch<T>>, patch: Patch<T>) {
+  from patch
+  proved require is_row(row)
+    and (row.size == 0 or row[row.size - 1].stretch.high == patch.stretch.low)
+  claim row.size > 0 and is_row(row) and row[row.size - 1].stretch.high == patch.stretch.high
+  claim row[0].stretch.low
+    == if old row.size == 0 { patch.stretch.low } else { (old row)[0].stretch.low }
+  claim every ground: Point {
+    top_of(row, ground)
+      == if patch.stretch.covers(ground) {
+        (patch.stamp, patch.value)
+      } else {
+        top_of(old row, ground)
+      }
+  }
+
+  if edit row.last() is some(last) and last.stamp == patch.stamp and last.value == patch.value {
+    last.stretch = Stretch { low: last.stretch.low, high: patch.stretch.high }
+  } else {
+    row.push(patch)
+  }
+}
+
+// Each bit of the path's ground is in exactly one patch, and no other ground is in any.
+pub proof fn covers_once<T>(layer: Layer<T>, whole: Stretch, ground: Point) {
+  require layer.spans(whole)
+  claim layer.patches.count(patch => patch.stretch.covers(ground))
+    == if whole.covers(ground) { 1 } else { 0 }
+  claim (layer.top(ground) is not none) == whole.covers(ground)
+
+  row_covers_once(layer.patches, ground)
+  top_is_covered(layer.patches, ground)
+}
+
+// What's on top at this ground once each of `news` has been painted, in that order.
+pub spec fn repainted_by_all<T>(top: (Stamp, T)?, news: [Patch<T>], ground: Point) -> (Stamp, T)? {
+  last = news.last() else return top
+  repainted(repainted_by_all(top, news[..news.size - 1], ground), last, ground)
+}
+
+// Whether the lists have the same patches, in any order, and no edit gives one ground two values.
+pub spec fn are_same_edits<T>(a: [Patch<T>], b: [Patch<T>]) -> Bool {
+  (every x in a {
+    any y in b { identical(x, y) }
+  })
+    and (every y in b {
+      any x in a { identical(x, y) }
+    })
+    and every x in a {
+      every y in a {
+        if x.stamp == y.stamp and x.stretch.overlap(y.stretch) is not none {
+          identical(x.value, y.value)
+        }
+      }
+    }
+}
+
+// The order in which patches arrive makes no difference, however many there are.
+pub proof fn order_is_ignored<T>(top: (Stamp, T)?, a: [Patch<T>], b: [Patch<T>], ground: Point) {
+  require are_same_edits(a, b)
+  claim identical(repainted_by_all(top, a, ground), repainted_by_all(top, b, ground))
+
+  latest_wins(top, a, ground)
+  latest_wins(top, b, ground)
 }
