@@ -23,6 +23,8 @@ pub Span is Bytes
 // ground in common.
 pub fn Stretch.covers(self, point: Point) -> Bool { @low <= point < @high }
 
+pub fn Stretch.includes(self, part: Stretch) -> Bool { @low <= part.low and part.high <= @high }
+
 pub fn Span.is_rising(self) -> Bool { @from < @to }
 
 pub fn Span.stretch(self) -> Stretch { Stretch { low: min(@from, @to), high: max(@from, @to) } }

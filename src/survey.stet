@@ -1,5 +1,7 @@
 // How far apart a path's points are, now that some of its stretches may have been redrawn.
-import ./layer { Layer, Patch }
+part proofs/survey
+
+import ./layer { Layer, Patch, repainted, top_is_its_patch }
 import ./stamp { Stamp }
 import ./stretch { Point, Span, Stretch, is_walk_of, max_metres }
 
@@ -10,18 +12,87 @@ pub data Drawing { stretch: Stretch, metres: Metres }
 
 // How far along the drawing `point` is, rounded down to a whole metre.
 fn Drawing.distance_to(self, point: Point) -> Int {
+  spec width = (@stretch.high - @stretch.low).units
+  claim if point >= @stretch.low {
+    result * width <= @metres * (point - @stretch.low).units < (result + 1) * width
+  }
+
   @metres * (point - @stretch.low).units / (@stretch.high - @stretch.low).units
 }
 
 // A drawing that's partly covered by a later one keeps its own spacing on the rest.
-pub type Survey { drawings: Layer<Drawing> }
+pub type Survey { pub readonly drawings: Layer<Drawing> }
 
 pub fn Survey.new(stamp: Stamp, drawing: Drawing) -> Survey {
+  claim result.drawings.spans(drawing.stretch)
+  claim result.exact_length(drawing.stretch.toward(true)) == drawing.metres
+
   Survey { drawings: Layer.new(Patch { stretch: drawing.stretch, stamp, value: drawing }) }
 }
 
+// Whether the path has all of this ground, and none of it was drawn later than `stamp`.
+pub spec fn Survey.is_older(self, stretch: Stretch, stamp: Stamp) -> Bool {
+  every ground: Point {
+    if stretch.covers(ground) {
+      @drawings.top(ground) is some((drawn, _)) and not drawn > stamp
+    }
+  }
+}
+
+// Whether all of this ground was drawn later than `stamp`, or is outside the redrawn stretch.
+pub spec fn Survey.is_spared(self, part: Stretch, stamp: Stamp, redrawn: Stretch) -> Bool {
+  every ground: Point {
+    if part.covers(ground) and redrawn.covers(ground) {
+      @drawings.top(ground) is some((drawn, _)) and drawn > stamp
+    }
+  }
+}
+
 pub fn Survey.redraw(edit self, stamp: Stamp, drawing: Drawing) {
+  spec patch = Patch { stretch: drawing.stretch, stamp, value: drawing }
+  claim every whole: Stretch { @drawings.spans(whole) == (old @drawings).spans(whole) }
+  claim every ground: Point {
+    @drawings.top(ground) == repainted((old @drawings).top(ground), patch, ground)
+  }
+
+  // The stretch gets its new length, unless a later redraw got there first.
+  claim if (old self).is_older(drawing.stretch, stamp) {
+    @exact_length(drawing.stretch.toward(true)) == drawing.metres
+  }
+
+  // Each part that it wins gets its even share of that length.
+  claim every span: Span {
+    part = span.stretch()
+    if drawing.stretch.includes(part) and (old self).is_older(part, stamp) {
+      @exact_length(span) == drawing.distance_to(part.high) - drawing.distance_to(part.low)
+    }
+  }
+
+  // The rest of the path keeps its own.
+  claim every span: Span {
+    if (old self).is_spared(span.stretch(), stamp, drawing.stretch) {
+      @exact_length(span) == (old self).exact_length(span)
+    }
+  }
+
+  spec before = self
   @drawings.paint(Patch { stretch: drawing.stretch, stamp, value: drawing })
+  prove every span: Span {
+    if drawing.stretch.includes(span.stretch()) and before.is_older(span.stretch(), stamp) {
+      @exact_length(span)
+        == drawing.distance_to(span.stretch().high) - drawing.distance_to(span.stretch().low)
+    }
+  } by {
+    climb_under_one_drawing(self, drawing, span.stretch().low, span.stretch().high)
+  }
+
+  prove every span: Span {
+    if before.is_spared(span.stretch(), stamp, drawing.stretch) {
+      @exact_length(span) == before.exact_length(span)
+    }
+  } by {
+    same_drawings_same_length(self, before, span)
+  }
 }
 
 // How many of the patch's metres come before `point`.
@@ -64,13 +135,13 @@ pub proof fn lengths_add_up(survey: Survey, pieces: [Span], whole: Span) {
   climbs_add_up(survey, pieces, whole.is_rising())
 }
 
-proof fn climbs_add_up(survey: Survey, pieces: [Span], is_rising: Bool) {
-  require pieces.size > 0
-  require every i in 1..pieces.size { pieces[i - 1].to == pieces[i].from }
-  require every piece in pieces { piece.is_rising() == is_rising }
+// A length depends only on which drawings are on top, and not on how they're cut into patches.
+pub proof fn same_drawings_same_length(a: Survey, b: Survey, span: Span) {
+  require every ground: Point {
+    if span.stretch().covers(ground) { a.drawings.top(ground) == b.drawings.top(ground) }
+  }
 
-  spec climb = survey.position(pieces[pieces.size - 1].to) - survey.position(pieces[0].from)
-  claim pieces.sum(piece => survey.exact_length(piece)) == if is_rising { climb } else { -climb }
+  claim a.exact_length(span) == b.exact_length(span)
 
-  if pieces.size > 1 { climbs_add_up(survey, pieces[..pieces.size - 1], is_rising) }
+  same_drawings_same_climb(a, b, span.stretch().low, span.stretch().high)
 }
