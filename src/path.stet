@@ -1,6 +1,8 @@
 // One path, with every edit that's been made to it. Edits name permanent points and never
 // segments, which are worked out afresh whenever someone looks.
-import ./layer { Layer, Patch }
+part proofs/path
+
+import ./layer { Layer, Patch, covers_once, repainted, top_is_its_patch }
 import ./markings { Markings, Sighting, shows }
 import ./stamp { Stamp }
 import ./stretch { Offset, Point, Span, Stretch, is_walk_of }
@@ -10,16 +12,32 @@ pub type Path {
   pub readonly whole: Stretch,
   pub readonly splits: List<Point> = [],
   pub readonly survey: Survey,
-  runs_upward: Layer<Bool>,  // Whether each part now runs from its low point to its high one.
+  // Whether each part now runs from its low point to its high one.
+  pub readonly runs_upward: Layer<Bool>,
   pub readonly removals: Markings = Markings(),
   pub readonly notes: Markings = Markings(),
 }
-  claim @splits.is_sorted()
+  claim every j in 0..@splits.size {
+    every i in 0..j { @splits[i] < @splits[j] }
+  }
+  claim @survey.drawings.spans(@whole) and @runs_upward.spans(@whole)
+  // The path changes direction only at its splits, so no segment runs both ways.
+  claim every point: Point {
+    if @whole.low < point < @whole.high and not @splits.has(point) {
+      @runs_upward.top(point - 0.001) == @runs_upward.top(point)
+    }
+  }
 
 // A part of a walk that has no junction inside it.
 pub data Segment { span: Span, metres: Int, breaks: List<Sighting>, notes: List<Sighting> }
 
 pub fn Path.new(stamp: Stamp, metres: Metres) -> Path {
+  claim result.whole.low == 0 and result.whole.high == Offset(metres) and result.splits.is_empty()
+  claim result.survey.exact_length(result.whole.toward(true)) == metres
+  claim every ground: Point {
+    if result.whole.covers(ground) { result.rises_at(ground) == true }
+  }
+
   whole = Stretch { low: 0, high: Offset(metres) }
   Path {
     whole,
@@ -41,23 +59,123 @@ pub fn Path.split(edit self, point: Point) {
 
 pub fn Path.redraw(edit self, stamp: Stamp, drawing: Drawing) { @survey.redraw(stamp, drawing) }
 
+// Whether `point` is one of the path's ends or splits.
+pub fn Path.has_junction(self, point: Point) -> Bool {
+  claim result == (point == @whole.low or point == @whole.high or @splits.has(point))
+
+  point == @whole.low
+    or point == @whole.high
+    or @splits.get(@splits.partition_point(split => split < point)) == point
+}
+
+// Whether this ground now runs toward the path's higher points. It's none past the path's end.
+pub spec fn Path.rises_at(self, ground: Point) -> Bool? { (try @runs_upward.top(ground)).1 }
+
+// Whether all of the span's ground now runs the other way.
+pub spec fn Path.runs_against(self, span: Span) -> Bool {
+  every ground: Point {
+    if span.stretch().covers(ground) { @rises_at(ground) == not span.is_rising() }
+  }
+}
+
 // The directions that would reverse each segment of `stretch`. An edit carries these, and not the
 // order "turn round", so that two hikers who make the same reversal don't undo each other.
 pub fn Path.reversal(self, stretch: Stretch) -> List<Span> {
-  @runs_upward.over(stretch).chunks_by(patch => patch.value).map(run => {
-    low = max(run[0].stretch.low, stretch.low)
-    high = min(run[run.size - 1].stretch.high, stretch.high)
-    Stretch { low, high }.toward(not run[0].value)
-  })
+  claim every span in result { stretch.includes(span.stretch()) and @runs_against(span) }
+  claim every ground: Point {
+    if stretch.covers(ground) and @whole.covers(ground) {
+      any span in result { span.stretch().covers(ground) }
+    }
+  }
+
+  claim if @has_junction(stretch.low) and @has_junction(stretch.high) {
+    every span in result { @has_junction(span.from) and @has_junction(span.to) }
+  }
+
+  patches = @runs_upward.over(stretch)
+  var spans = List<Span>()
+  for i, patch in patches {
+    invariant (spans.size == 0) == (i == 0)
+    invariant every span in spans { stretch.includes(span.stretch()) and @runs_against(span) }
+    invariant if i > 0 {
+      spans[spans.size - 1].stretch().high == min(patches[i - 1].stretch.high, stretch.high)
+    }
+
+    invariant if i > 0 {
+      spans[0].stretch().low == max(patches[0].stretch.low, stretch.low)
+    }
+
+    invariant every j in 1..spans.size {
+      spans[j - 1].stretch().high == spans[j].stretch().low
+        and @has_junction(spans[j].stretch().low)
+    }
+
+    part = patch.stretch.overlap(stretch) else panic("only overlapping patches were chosen")
+    prove every ground: Point {
+      if part.covers(ground) { @rises_at(ground) == patch.value }
+    } by {
+      top_is_its_patch(@runs_upward, ground)
+    }
+
+    if edit spans.last() is some(last) and last.is_rising() != patch.value {
+      last = Stretch { low: last.stretch().low, high: part.high }.toward(not patch.value)
+    } else {
+      prove if i > 0 {
+        @rises_at(part.low - 0.001) == not patch.value
+          and @rises_at(part.low) == patch.value
+          and @has_junction(part.low)
+      }
+
+      spans.push(part.toward(not patch.value))
+    }
+  }
+
+  prove every ground: Point {
+    if stretch.covers(ground) and @whole.covers(ground) {
+      any span in spans { span.stretch().covers(ground) }
+    }
+  } by {
+    top_is_its_patch(@runs_upward, ground)
+    covers_once(@runs_upward, @whole, ground)
+    chain_covers(spans, ground)
+  }
+
+  spans
 }
 
-// The span's ends have to be junctions, so that no segment ever runs both ways.
+// Makes the span's ground run its way, except where a later reversal got there first.
 pub fn Path.orient(edit self, stamp: Stamp, span: Span) {
+  require @has_junction(span.from) and @has_junction(span.to)
+  spec patch = Patch { stretch: span.stretch(), stamp, value: span.is_rising() }
+  claim every ground: Point {
+    @runs_upward.top(ground) == repainted((old @runs_upward).top(ground), patch, ground)
+  }
+
+  claim identical(self, Path { ..old self, runs_upward: @runs_upward })
+
   @runs_upward.paint(Patch { stretch: span.stretch(), stamp, value: span.is_rising() })
 }
 
 // Whether a segment's span goes the way that the segment itself now runs.
 pub fn Path.is_forward(self, span: Span) -> Bool {
+  claim if @whole.includes(span.stretch()) and every split in @splits { not span.passes(split) } {
+    every ground: Point {
+      if span.stretch().covers(ground) { result == (@rises_at(ground) == span.is_rising()) }
+    }
+  }
+
+  proof top_is_its_patch(@runs_upward, span.stretch().low)
+  proof covers_once(@runs_upward, @whole, span.stretch().low)
+  prove every ground: Point {
+    if @whole.includes(span.stretch())
+        and (every split in @splits { not span.passes(split) })
+        and span.stretch().covers(ground) {
+      @rises_at(ground) == @rises_at(span.stretch().low)
+    }
+  } by {
+    runs_one_way(self, span.stretch().low, ground)
+  }
+
   @runs_upward.over(span.stretch())[0].value == span.is_rising()
 }
 
@@ -97,6 +215,10 @@ fn Path.segment(self, span: Span) -> Segment {
 // Translates a span into the segments that someone who walks it now would follow.
 pub fn Path.walk(self, span: Span) -> List<Segment> {
   claim is_walk_of(result.map(segment => segment.span), span)
+  claim every segment in result {
+    span.stretch().includes(segment.span.stretch()) and segment.span.is_rising() == span.is_rising()
+  }
+
   claim every segment in result {
     every split in @splits { not segment.span.passes(split) }
   }

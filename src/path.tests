@@ -85,3 +85,13 @@ test "two hikers who make the same reversal don't undo each other" {
   path.orient(stamp(3), span)
   expect path.directions() == [(1000, 0)]
 }
+
+test "a reversal is one span for each run of segments that go the same way" {
+  var path = Path(stamp(1), 1000)
+  for point in [Point(200), 400, 700] { path.split(point) }
+  path.reverse(2, Stretch { low: 0, high: 200 })
+  path.reverse(3, Stretch { low: 200, high: 400 })
+  expect path.reversal(path.whole) == [Span { from: 0, to: 400 }, Span { from: 1000, to: 400 }]
+  expect path.reversal(Stretch { low: 200, high: 700 })
+    == [Span { from: 200, to: 400 }, Span { from: 700, to: 400 }]
+}

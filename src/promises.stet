@@ -22,6 +22,26 @@ pub fn split_keeps_direction(path: Path, point: Point, leg: Span) -> ProofOnly<B
   proof_only(is_walk_of(segments.map(segment => segment.span), leg))
 }
 
+// A segment that was `forward` is still `forward` on both sides of a split, and so for `backward`.
+pub fn split_keeps_forward(path: Path, point: Point, leg: Span, ground: Point) -> Bool {
+  require path.whole.includes(leg.stretch()) and leg.stretch().covers(ground)
+  claim result
+
+  var after = copy path
+  after.split(point)
+  is_forward_at(after, leg, ground) == is_forward_at(path, leg, ground)
+}
+
+// What the walk's segment on this ground is called.
+fn is_forward_at(path: Path, leg: Span, ground: Point) -> Bool {
+  require path.whole.includes(leg.stretch()) and leg.stretch().covers(ground)
+  claim result == (path.rises_at(ground) == leg.is_rising())
+
+  there = path.walk(leg).first_where(segment => segment.span.stretch().covers(ground))
+    else panic("a walk has no gap")
+  path.is_forward(there.span)
+}
+
 pub fn two_splits_both_take_effect(path: Path, first: Point, second: Point, leg: Span) -> Bool {
   claim result
 
@@ -32,6 +52,7 @@ pub fn two_splits_both_take_effect(path: Path, first: Point, second: Point, leg:
 }
 
 pub fn reversal_keeps_the_walk(path: Path, stamp: Stamp, reversed: Span, leg: Span) -> Bool {
+  require path.has_junction(reversed.from) and path.has_junction(reversed.to)
   claim result
 
   var after = copy path

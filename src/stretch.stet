@@ -50,6 +50,7 @@ pub fn Span.cut(self, points: [Point]) -> List<Span> {
     every point in points { not piece.passes(point) }
   }
 
+  claim every piece in result { @stretch().includes(piece.stretch()) }
   claim every piece in result { piece.to == @to or points.has(piece.to) }
   claim every point: Point {
     result.count(piece => piece.stretch().covers(point))
