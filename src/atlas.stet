@@ -15,12 +15,51 @@ pub type Atlas {
   // Hikers who split a path at the same point have made one junction, which has each one's name.
   junction_names: Map<Place, List<Name>> = Map(),
 }
+  // Every route is continuous, whatever has been done to its paths.
+  claim every name: Name {
+    if @routes.get(name) is some(legs) { legs_meet(@trails, legs) }
+  }
+
+// The junction at a point of a path, if there is one.
+pub spec fn junction_on(trails: Directory<Trail>, path: Name, point: Point) -> Place? {
+  trail = try trails.get(path)
+  if point == trail.path.whole.low { return trail.start }
+  if point == trail.path.whole.high { return trail.end }
+  if trail.path.splits.has(point) { Place { path, point } } else { none }
+}
+
+// Whether the leg is on a known path, and runs between two of its junctions.
+pub spec fn is_on_network(trails: Directory<Trail>, leg: Leg) -> Bool {
+  trails.get(leg.path) is some(trail)
+    and trail.path.whole.includes(leg.span.stretch())
+    and junction_on(trails, leg.path, leg.span.from) is not none
+    and junction_on(trails, leg.path, leg.span.to) is not none
+}
+
+// Whether each leg starts at the junction where the one before it ends.
+pub spec fn legs_meet(trails: Directory<Trail>, legs: [Leg]) -> Bool {
+  (every leg in legs { is_on_network(trails, leg) }) and every i in 1..legs.size {
+    junction_on(trails, legs[i - 1].path, legs[i - 1].span.to)
+      == junction_on(trails, legs[i].path, legs[i].span.from)
+  }
+}
 
 pub fn Atlas.new() -> Atlas { Atlas {} }
 
 // Each change has to be applied once, and after all those that its author had heard of. Any such
 // order leaves an atlas that shows the same thing.
 pub fn Atlas.apply(edit self, stamp: Stamp, change: Change) {
+  // No junction or route is ever moved or lost.
+  claim every path: Name, point: Point {
+    if junction_on(old @trails, path, point) is some(place) {
+      junction_on(@trails, path, point) == place
+    }
+  }
+
+  claim every name: Name {
+    if (old @routes).get(name) is some(legs) { @routes.get(name) == legs }
+  }
+
   match change {
     :draw(word, metres, start, end) => {
       name = Name { word, author: stamp.author }
@@ -38,8 +77,26 @@ pub fn Atlas.apply(edit self, stamp: Stamp, change: Change) {
     :remove(name, stretch, reason) => @trails.at(name).path.remove(stamp, stretch, reason)
     :restore(name, stretch, seen) => @trails.at(name).path.restore(seen, stretch)
     :note(name, stretch, text) => @trails.at(name).path.add_note(stamp, stretch, text)
-    :suggest(word, legs) => @routes.add(Name { word, author: stamp.author }, legs)
+    :suggest(word, legs) => {
+      if not @can_follow(legs) { panic("a route arrives after its paths and junctions") }
+      @routes.add(Name { word, author: stamp.author }, legs)
+    }
   }
+}
+
+fn Atlas.can_follow(self, legs: [Leg]) -> Bool {
+  claim result == legs_meet(@trails, legs)
+
+  for i, leg in legs {
+    invariant legs_meet(@trails, legs[..i])
+
+    if not @trails.at(leg.path).path.whole.includes(leg.span.stretch()) { return false }
+    start = @junction_at(leg.path, leg.span.from)
+    if start is none or @junction_at(leg.path, leg.span.to) is none { return false }
+    if i > 0 and start != @junction_at(legs[i - 1].path, legs[i - 1].span.to) { return false }
+  }
+
+  true
 }
 
 // Returns the junction for a new path's end, which is at `tip`.
@@ -58,22 +115,28 @@ fn Atlas.name_junction(edit self, name: Name, place: Place) {
   @junction_names.get_or_insert(place, []).push(name)
 }
 
-// The junction at a point of a path, if there is one.
 pub fn Atlas.junction_at(self, path: Name, point: Point) -> Place? {
+  claim result == junction_on(@trails, path, point)
+
   trail = @trails.at(path)
   if point == trail.path.whole.low { return trail.start }
   if point == trail.path.whole.high { return trail.end }
-  place = Place { path, point }
-  if @junction_names.has(place) { place } else { none }
+  if trail.path.has_junction(point) { Place { path, point } } else { none }
 }
 
 // The points at which a path meets a junction. There are two if it's a ring that starts there.
 pub fn Atlas.points_at(self, path: Name, junction: Place) -> List<Point> {
-  trail = @trails.at(path)
+  claim @trails.get(path) is some(trail) and every point: Point {
+    result.has(point)
+      == (junction_on(@trails, path, point) == junction and point <= trail.path.whole.high)
+  }
+
+  whole = @trails.at(path).path.whole
   var points = List<Point>()
-  if trail.start == junction { points.push(trail.path.whole.low) }
-  if trail.end == junction { points.push(trail.path.whole.high) }
-  if junction.path == path { points.push_unique(junction.point) }
+  for point in [whole.low, whole.high, junction.point] {
+    if point <= whole.high and @junction_at(path, point) == junction { points.push_unique(point) }
+  }
+
   points
 }
 

@@ -1,3 +1,5 @@
+import ./stretch { Span }
+
 const ridge = Name { word: "ridge", author: "ann" }
 const spur = Name { word: "spur", author: "bo" }
 
@@ -13,6 +15,8 @@ fn atlas_with_ridge() -> Atlas {
 fn Atlas.split_ridge(edit self, author: Str, point: Point, word: Str) {
   @apply(Stamp { time: 2, author }, :split(Place { path: ridge, point }, word))
 }
+
+fn on_ridge(from: Point, to: Point) -> Leg { Leg { path: ridge, span: Span { from, to } } }
 
 fn Atlas.label_at(self, path: Name, point: Point) -> Text? {
   @junction_label(try @junction_at(path, point))
@@ -53,4 +57,12 @@ test "two splits with one point and one name make one plain junction" {
   atlas.split_ridge("bo", 400, "saddle")
   expect atlas.label_at(ridge, 400) == "saddle"
   expect atlas.junction_called("saddle") == Place { path: ridge, point: 400 }
+}
+
+test "only legs that meet at junctions can be followed" {
+  var atlas = atlas_with_ridge()
+  atlas.split_ridge("bo", 400, "saddle")
+  expect atlas.can_follow([on_ridge(0, 400), on_ridge(400, 1000), on_ridge(1000, 0)])
+  expect not atlas.can_follow([on_ridge(0, 400), on_ridge(1000, 0)])
+  expect not atlas.can_follow([on_ridge(0, 300), on_ridge(300, 1000)])
 }

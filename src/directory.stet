@@ -8,9 +8,22 @@ pub Name is Ordered
 
 pub type Directory<T> { by_word: Map<Text, Map<Text, T>> = Map() }
 
-pub fn Directory.new<T>() -> Directory<T> { Directory {} }
+pub fn Directory.new<T>() -> Directory<T> {
+  claim every name: Name { result.get(name) is none }
+
+  Directory {}
+}
+
+pub spec fn Directory.get<T>(self, name: Name) -> T? {
+  try (try @by_word.get(name.word)).get(name.author)
+}
 
 pub fn Directory.add<T>(edit self, name: Name, take value: T) {
+  claim (old self).get(name) is none and identical(@get(name), old value)
+  claim every other: Name {
+    other == name or identical(@get(other), (old self).get(other))
+  }
+
   edit by_author = @by_word.get_or_insert(name.word, Map())
   if by_author.has(name.author) { panic("a hiker never uses a name twice") }
   by_author[name.author] = value

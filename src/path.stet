@@ -20,7 +20,7 @@ pub type Path {
   claim every j in 0..@splits.size {
     every i in 0..j { @splits[i] < @splits[j] }
   }
-  claim @survey.drawings.spans(@whole) and @runs_upward.spans(@whole)
+  claim @whole.low == 0 and @survey.drawings.spans(@whole) and @runs_upward.spans(@whole)
   // The path changes direction only at its splits, so no segment runs both ways.
   claim every point: Point {
     if @whole.low < point < @whole.high and not @splits.has(point) {

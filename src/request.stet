@@ -1,6 +1,6 @@
 // What a hiker asks of their device, and how the device checks it against the atlas that it has and
 // turns it into a change.
-import ./atlas { Atlas }
+import ./atlas { Atlas, is_on_network, junction_on, legs_meet }
 import ./change { Change, End, Leg, Place }
 import ./directory { Directory, Name }
 import ./stretch { Point, Span, Stretch, point_text }
@@ -26,6 +26,10 @@ pub data Refusal { reason: Text }
 fn refusal(reason: Str) -> Refusal { Refusal { reason } }
 
 pub fn Request.to_change(self, atlas: Atlas, author: Str) -> Change {
+  claim if succeeds and result is :suggest(_, route) {
+    route.size > 0 and legs_meet(atlas.trails, route)
+  }
+
   match self {
     :draw(path, start, end, metres) => {
       word = unused(atlas.trails, "path", path)
@@ -121,8 +125,17 @@ fn reversal(atlas: Atlas, label: Str, part: Stretch?) -> Change {
 // Each leg starts at the junction where the one before it ends. Junctions are permanent, so the
 // legs always meet.
 fn legs(atlas: Atlas, start: Str, steps: [Step]) -> List<Leg> {
+  claim if succeeds {
+    result.size == steps.size and legs_meet(atlas.trails, result)
+  }
+
   var found = List<Leg>(), from = start
-  for step in steps {
+  for i, step in steps {
+    invariant found.size == i and legs_meet(atlas.trails, found)
+    invariant if found.last() is some(last) {
+      junction_on(atlas.trails, last.path, last.span.to) == atlas.junction_called(from)
+    }
+
     found.push(leg(atlas, from, step))
     from = step.to
   }
@@ -131,11 +144,22 @@ fn legs(atlas: Atlas, start: Str, steps: [Step]) -> List<Leg> {
 }
 
 fn leg(atlas: Atlas, from: Str, step: Step) -> Leg {
+  claim if succeeds {
+    is_on_network(atlas.trails, result)
+      and junction_on(atlas.trails, result.path, result.span.from) == atlas.junction_called(from)
+      and junction_on(atlas.trails, result.path, result.span.to) == atlas.junction_called(step.to)
+  }
+
   path = find(atlas.trails, "path", step.path)
   ends = atlas.points_at(path, junction(atlas, step.to))
+  starts = atlas.points_at(path, junction(atlas, from))
   var ways = List<Span>()
-  for start in atlas.points_at(path, junction(atlas, from)) {
+  for start in starts {
+    invariant every way in ways { starts.has(way.from) and ends.has(way.to) }
+
     for end in ends {
+      invariant every way in ways { starts.has(way.from) and ends.has(way.to) }
+
       if end < start or (start < end and not step.is_downward) {
         ways.push(Span { from: start, to: end })
       }
