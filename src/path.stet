@@ -200,6 +200,13 @@ pub spec fn Path.is_marked_rightly(self, segment: Segment) -> Bool {
   }
 }
 
+// Whether any of the span's ground is removed.
+pub spec fn Path.has_removal_on(self, span: Span) -> Bool {
+  any stamp: Stamp, ground: Point {
+    span.stretch().covers(ground) and @removals.marks(stamp, ground)
+  }
+}
+
 fn Path.segment(self, span: Span) -> Segment {
   claim result.span == span and result.metres == @survey.exact_length(span)
   claim @is_marked_rightly(result)
@@ -223,6 +230,11 @@ pub fn Path.walk(self, span: Span) -> List<Segment> {
     every split in @splits { not segment.span.passes(split) }
   }
 
+  claim every segment in result {
+    (segment.span.to == span.to or @splits.has(segment.span.to))
+      and segment.metres == @survey.exact_length(segment.span)
+  }
+
   claim every ground: Point {
     result.count(segment => segment.span.stretch().covers(ground))
       == if span.stretch().covers(ground) { 1 } else { 0 }
@@ -230,6 +242,7 @@ pub fn Path.walk(self, span: Span) -> List<Segment> {
 
   claim result.sum(segment => segment.metres) == @survey.exact_length(span)
   claim every segment in result { @is_marked_rightly(segment) }
+  claim result.any(segment => not segment.breaks.is_empty()) == @has_removal_on(span)
 
   pieces = span.cut(@splits)
   proof lengths_add_up(@survey, pieces, span)
@@ -246,6 +259,7 @@ pub fn Path.walk(self, span: Span) -> List<Segment> {
     segments.push(@segment(piece))
   }
 
+  proof broken_just_if_removed(self, span, segments)
   segments
 }
 

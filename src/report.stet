@@ -1,18 +1,15 @@
 // Prints routes and paths as ordered segments.
 import ./atlas { Atlas }
-import ./change { Leg }
 import ./directory { Name }
+import ./itinerary { Stage, is_broken }
 import ./markings { Sighting }
-import ./path { Segment }
 import ./stretch { Point, Span }
-
-data PathSegment { path: Name, segment: Segment }
 
 pub fn routes(atlas: Atlas) -> Text {
   var out = ""
   for name in atlas.routes.names() {
     title = "route {atlas.routes.label(name)} by {name.author}"
-    add_listing(edit out, atlas, title, itinerary(atlas, atlas.routes.at(name)))
+    add_listing(edit out, atlas, title, itinerary.of_route(atlas, name))
   }
 
   if out.is_empty() { "no routes\n" } else { out }
@@ -20,25 +17,17 @@ pub fn routes(atlas: Atlas) -> Text {
 
 pub fn paths(atlas: Atlas) -> Text {
   var out = ""
-  for path in atlas.trails.names() {
-    segments = atlas.trails.at(path).path.segments().map(segment => PathSegment { path, segment })
-    add_listing(edit out, atlas, "path {atlas.trails.label(path)} by {path.author}", segments)
+  for name in atlas.trails.names() {
+    title = "path {atlas.trails.label(name)} by {name.author}"
+    add_listing(edit out, atlas, title, itinerary.of_path(atlas, name))
   }
 
   if out.is_empty() { "no paths\n" } else { out }
 }
 
-fn itinerary(atlas: Atlas, legs: [Leg]) -> List<PathSegment> {
-  legs.flat_map(leg => {
-    segments = atlas.trails.at(leg.path).path.walk(leg.span)
-    segments.map(segment => PathSegment { path: leg.path, segment })
-  })
-}
-
-fn add_listing(edit out: Text, atlas: Atlas, title: Str, rows: [PathSegment]) {
+fn add_listing(edit out: Text, atlas: Atlas, title: Str, rows: [Stage]) {
   metres = rows.sum(row => row.segment.metres)
-  state = if rows.all(row => row.segment.breaks.is_empty()) { "continuous" } else { "BROKEN" }
-  out.add("{title}: {metres} m, {state}\n")
+  out.add("{title}: {metres} m, {if is_broken(rows) { "BROKEN" } else { "continuous" }}\n")
   for index, row in rows {
     out.add("  {index + 1}. {segment_line(atlas, row)}\n")
     for seen in row.segment.breaks { out.add("       BREAK {sighting_line(atlas, row, seen)}\n") }
@@ -46,16 +35,16 @@ fn add_listing(edit out: Text, atlas: Atlas, title: Str, rows: [PathSegment]) {
   }
 }
 
-fn segment_line(atlas: Atlas, row: PathSegment) -> Text {
+fn segment_line(atlas: Atlas, row: Stage) -> Text {
   span = row.segment.span
   from = junction_label(atlas, row.path, span.from)
   to = junction_label(atlas, row.path, span.to)
-  way = if atlas.trails.at(row.path).path.is_forward(span) { "forward" } else { "backward" }
+  way = if row.is_forward { "forward" } else { "backward" }
   "{from} -> {to}, {row.segment.metres} m {way} on {atlas.trails.label(row.path)} {span}"
 }
 
 // Gives the place twice: as a walker would measure it from the last junction, and by its points.
-fn sighting_line(atlas: Atlas, row: PathSegment, seen: Sighting) -> Text {
+fn sighting_line(atlas: Atlas, row: Stage, seen: Sighting) -> Text {
   survey = atlas.trails.at(row.path).path.survey
   start = row.segment.span.from
   near = if seen.span.from == start {

@@ -19,3 +19,32 @@ proof fn chain_covers(spans: [Span], ground: Point) {
 
   if spans.size > 1 { chain_covers(spans[..spans.size - 1], ground) }
 }
+
+proof fn broken_just_if_removed(path: Path, span: Span, segments: [Segment]) {
+  require every segment in segments {
+    path.is_marked_rightly(segment) and span.stretch().includes(segment.span.stretch())
+  }
+
+  require every ground: Point {
+    if span.stretch().covers(ground) {
+      segments.count(segment => segment.span.stretch().covers(ground)) == 1
+    }
+  }
+
+  claim segments.any(segment => not segment.breaks.is_empty()) == path.has_removal_on(span)
+
+  prove every segment in segments {
+    if segment.breaks.size > 0 { path.has_removal_on(span) }
+  } by {
+    prove shows(segment.breaks, segment.breaks[0].stamp, segment.breaks[0].span.stretch().low)
+  }
+
+  prove every stamp: Stamp, ground: Point {
+    if span.stretch().covers(ground) and path.removals.marks(stamp, ground) {
+      any segment in segments { segment.breaks.size > 0 }
+    }
+  } by {
+    prove any segment in segments { segment.span.stretch().covers(ground) }
+    prove any segment in segments { shows(segment.breaks, stamp, ground) }
+  }
+}

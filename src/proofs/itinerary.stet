@@ -1,0 +1,38 @@
+// Lemmas about joining one leg's stages to those before it.
+part of itinerary
+
+proof fn joined_pieces(pieces: [Leg], legs: [Leg], more: [Leg], leg: Leg) {
+  require are_pieces_of(pieces, legs)
+  require is_walk_of(more.map(piece => piece.span), leg.span)
+    and every piece in more { piece.path == leg.path }
+  claim are_pieces_of(pieces + more, legs + [leg])
+  decreases more.size
+
+  last = more[more.size - 1]
+  if more.size > 1 {
+    walk_advances(more[..more.size - 1], leg.span.is_rising())
+    rest = Leg { ..leg, span: Span { from: leg.span.from, to: last.span.from } }
+    joined_pieces(pieces, legs, more[..more.size - 1], rest)
+    prove (pieces + more)[..pieces.size + more.size - 1] == pieces + more[..more.size - 1]
+  }
+}
+
+proof fn walk_advances(pieces: [Leg], is_rising: Bool) {
+  require pieces.size > 0 and every piece in pieces { piece.span.is_rising() == is_rising }
+  require every i in 1..pieces.size { pieces[i - 1].span.to == pieces[i].span.from }
+
+  spec (start, end) = (pieces[0].span.from, pieces[pieces.size - 1].span.to)
+  claim if is_rising { start < end } else { end < start }
+
+  if pieces.size > 1 { walk_advances(pieces[..pieces.size - 1], is_rising) }
+}
+
+proof fn joined_legs_meet(atlas: Atlas, a: [Leg], b: [Leg]) {
+  require legs_meet(atlas.trails, a) and legs_meet(atlas.trails, b)
+  require if a.last() is some(last) and b.first() is some(next) {
+    junction_on(atlas.trails, last.path, last.span.to)
+      == junction_on(atlas.trails, next.path, next.span.from)
+  }
+
+  claim legs_meet(atlas.trails, a + b)
+}
