@@ -44,6 +44,17 @@ pub spec fn legs_meet(trails: Directory<Trail>, legs: [Leg]) -> Bool {
   }
 }
 
+// Whether the path called `name` is as it was, apart from having a split at `place` if that's on
+// it.
+pub spec fn is_split_of(after: Trail?, before: Trail?, name: Name, place: Place) -> Bool {
+  was = before else return after is none
+  now = after else return false
+  now.path.differs_only_in_splits(was.path) and every point: Point {
+    now.path.splits.has(point)
+      == (was.path.splits.has(point) or place == Place { path: name, point })
+  }
+}
+
 pub fn Atlas.new() -> Atlas { Atlas {} }
 
 // Each change has to be applied once, and after all those that its author had heard of. Any such
@@ -58,6 +69,13 @@ pub fn Atlas.apply(edit self, stamp: Stamp, change: Change) {
 
   claim every name: Name {
     if (old @routes).get(name) is some(legs) { @routes.get(name) == legs }
+  }
+
+  // A split adds its point to its own path, and changes nothing else about any path.
+  claim if change is :split(place, _) {
+    every name: Name {
+      is_split_of(@trails.get(name), (old @trails).get(name), name, place)
+    }
   }
 
   match change {

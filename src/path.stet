@@ -46,6 +46,14 @@ pub fn Path.new(stamp: Stamp, metres: Metres) -> Path {
   }
 }
 
+pub spec fn Path.differs_only_in_splits(self, other: Path) -> Bool {
+  @whole == other.whole
+    and identical(@survey, other.survey)
+    and identical(@runs_upward, other.runs_upward)
+    and identical(@removals, other.removals)
+    and identical(@notes, other.notes)
+}
+
 pub fn Path.split(edit self, point: Point) {
   claim every other: Point {
     @splits.has(other) == (other == point or (old @splits).has(other))

@@ -1,5 +1,9 @@
 // The spec's rules about splits, reversals and removals, in its own terms. The program never calls
 // these functions. Each is proved to return true, whatever it's given.
+import ./atlas { Atlas }
+import ./change { Place }
+import ./directory { Name }
+import ./itinerary { are_pieces_of, is_broken, is_true_to }
 import ./markings { shows }
 import ./path { Path }
 import ./stamp { Stamp }
@@ -80,4 +84,59 @@ pub fn removal_breaks_the_walk(
   there = segments.first_where(segment => segment.span.stretch().covers(ground)) else return false
   prove shows(there.breaks, stamp, ground)
   there.breaks.any(seen => seen.span.stretch().covers(ground))
+}
+
+// When a split arrives, each route has the length that it had, follows the same legs the same way,
+// and is broken only if it was. Its new segments have the directions, breaks and notes that their
+// ground had before.
+pub fn split_keeps_every_route(
+  atlas: Atlas,
+  stamp: Stamp,
+  place: Place,
+  word: Text,
+  route: Name,
+) -> ProofOnly<Bool> {
+  claim result
+
+  var after = copy atlas
+  after.apply(stamp, :split(place, word))
+  were = itinerary.of_route(atlas, route)
+  are = itinerary.of_route(after, route)
+  legs = atlas.routes.at(route)
+  prove every leg in legs {
+    itinerary.leg_length(after, leg) == itinerary.leg_length(atlas, leg)
+      and itinerary.uses_removed_ground(after, leg) == itinerary.uses_removed_ground(atlas, leg)
+  }
+
+  prove legs.sum(leg => itinerary.leg_length(after, leg))
+    == legs.sum(leg => itinerary.leg_length(atlas, leg))
+  prove are.sum(stage => stage.segment.metres) == were.sum(stage => stage.segment.metres)
+  prove is_broken(are) == is_broken(were)
+  prove every stage in are { atlas.trails.get(stage.path) is not none }
+  prove every stage in are { is_true_to(atlas, stage) }
+  proof_only(
+    are.sum(stage => stage.segment.metres) == were.sum(stage => stage.segment.metres)
+      and are_pieces_of(are.map(stage => stage.leg()), legs)
+      and is_broken(are) == is_broken(were)
+      and every stage in are { is_true_to(atlas, stage) }
+  )
+}
+
+// After two hikers' splits have arrived, no route's segment runs through either.
+pub fn two_splits_cut_every_route(
+  atlas: Atlas,
+  first: (Stamp, Place, Text),
+  second: (Stamp, Place, Text),
+  route: Name,
+) -> Bool {
+  claim result
+
+  var after = copy atlas
+  after.apply(first.0, :split(first.1, first.2))
+  after.apply(second.0, :split(second.1, second.2))
+  itinerary.of_route(after, route).all(stage => {
+    [first.1, second.1].all(
+      place => stage.path != place.path or not stage.segment.span.passes(place.point)
+    )
+  })
 }

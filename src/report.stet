@@ -1,38 +1,59 @@
 // Prints routes and paths as ordered segments.
 import ./atlas { Atlas }
 import ./directory { Name }
-import ./itinerary { Stage, is_broken }
+import ./itinerary { Stage, is_broken, leg_length, uses_removed_ground }
 import ./markings { Sighting }
 import ./stretch { Point, Span }
 
 pub fn routes(atlas: Atlas) -> Text {
   var out = ""
-  for name in atlas.routes.names() {
-    title = "route {atlas.routes.label(name)} by {name.author}"
-    add_listing(edit out, atlas, title, itinerary.of_route(atlas, name))
+  for name in atlas.routes.names() { out.add(route(atlas, name)) }
+  if out.is_empty() { "no routes\n" } else { out }
+}
+
+fn route(atlas: Atlas, name: Name) -> Text {
+  // The first line gives the length of the route's legs, and says BROKEN just if one of them uses
+  // removed ground.
+  claim atlas.routes.get(name) is some(legs) and {
+    metres = legs.sum(leg => leg_length(atlas, leg))
+    state = if any leg in legs { uses_removed_ground(atlas, leg) } {
+      "BROKEN"
+    } else {
+      "continuous"
+    }
+
+    result.starts_with("route {atlas.routes.label(name)} by {name.author}: {metres} m, {state}\n")
   }
 
-  if out.is_empty() { "no routes\n" } else { out }
+  title = "route {atlas.routes.label(name)} by {name.author}"
+  listing(atlas, title, itinerary.of_route(atlas, name))
 }
 
 pub fn paths(atlas: Atlas) -> Text {
   var out = ""
   for name in atlas.trails.names() {
     title = "path {atlas.trails.label(name)} by {name.author}"
-    add_listing(edit out, atlas, title, itinerary.of_path(atlas, name))
+    out.add(listing(atlas, title, itinerary.of_path(atlas, name)))
   }
 
   if out.is_empty() { "no paths\n" } else { out }
 }
 
-fn add_listing(edit out: Text, atlas: Atlas, title: Str, rows: [Stage]) {
+fn listing(atlas: Atlas, title: Str, rows: [Stage]) -> Text {
   metres = rows.sum(row => row.segment.metres)
-  out.add("{title}: {metres} m, {if is_broken(rows) { "BROKEN" } else { "continuous" }}\n")
+  state = if is_broken(rows) { "BROKEN" } else { "continuous" }
+  "{title}: {metres} m, {state}\n{stage_lines(atlas, rows)}"
+}
+
+fn stage_lines(atlas: Atlas, rows: [Stage]) -> Text {
+  var out = ""
   for index, row in rows {
     out.add("  {index + 1}. {segment_line(atlas, row)}\n")
     for seen in row.segment.breaks { out.add("       BREAK {sighting_line(atlas, row, seen)}\n") }
     for seen in row.segment.notes { out.add("       note {sighting_line(atlas, row, seen)}\n") }
   }
+
+  out
 }
 
 fn segment_line(atlas: Atlas, row: Stage) -> Text {
