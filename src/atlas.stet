@@ -1,6 +1,8 @@
 // The trail network as one device knows it: its paths, junctions and routes.
 import ./change { Change, End, Leg, Place }
 import ./directory { Directory, Name }
+import ./history { Edit }
+import ./merge { is_merge_of, is_step, path_of }
 import ./path { Path }
 import ./stamp { Stamp }
 import ./stretch { Point }
@@ -14,7 +16,16 @@ pub type Atlas {
   pub readonly routes: Directory<List<Leg>> = Directory(),
   // Hikers who split a path at the same point have made one junction, which has each one's name.
   junction_names: Map<Place, List<Name>> = Map(),
+  pub readonly applied: ProofOnly<List<Edit>> = proof_only([]),
 }
+  // Each path is what its edits make it, whatever order they came in.
+  claim every name: Name {
+    if @trails.get(name) is some(trail) {
+      is_merge_of(trail.path, name, @applied)
+    } else {
+      every made in @applied { path_of(made) != name }
+    }
+  }
   // Every route is continuous, whatever has been done to its paths.
   claim every name: Name {
     if @routes.get(name) is some(legs) { legs_meet(@trails, legs) }
@@ -55,11 +66,18 @@ pub spec fn is_split_of(after: Trail?, before: Trail?, name: Name, place: Place)
   }
 }
 
-pub fn Atlas.new() -> Atlas { Atlas {} }
+pub fn Atlas.new() -> Atlas {
+  claim result.applied.is_empty()
+
+  Atlas {}
+}
 
 // Each change has to be applied once, and after all those that its author had heard of. Any such
 // order leaves an atlas that shows the same thing.
 pub fn Atlas.apply(edit self, stamp: Stamp, change: Change) {
+  proved require every made in @applied { made.stamp != stamp }
+  claim @applied == old @applied + [Edit { stamp, change }]
+
   // No junction or route is ever moved or lost.
   claim every path: Name, point: Point {
     if junction_on(old @trails, path, point) is some(place) {
@@ -78,6 +96,18 @@ pub fn Atlas.apply(edit self, stamp: Stamp, change: Change) {
     }
   }
 
+  spec before = @trails
+  spec new = Edit { stamp, change }
+  prove every name: Name {
+    if before.get(name) is some(was) {
+      every ground: Point {
+        not was.path.removals.marks(stamp, ground) and not was.path.notes.marks(stamp, ground)
+      }
+    }
+  } by {
+    if before.get(name) is some(was) { merge.stamp_is_unused(was.path, name, @applied, stamp) }
+  }
+
   match change {
     :draw(word, metres, start, end) => {
       name = Name { word, author: stamp.author }
@@ -87,11 +117,11 @@ pub fn Atlas.apply(edit self, stamp: Stamp, change: Change) {
       @trails.add(name, Trail { path, start: first, end: last })
     }
     :split(place, word) => {
-      @trails.at(place.path).path.split(place.point)
       @name_junction(Name { word, author: stamp.author }, place)
+      @trails.at(place.path).path.split(place.point)
     }
     :redraw(name, drawing) => @trails.at(name).path.redraw(stamp, drawing)
-    :orient(name, spans) => for span in spans { @trails.at(name).path.orient(stamp, span) }
+    :orient(name, spans) => @trails.at(name).path.orient(stamp, spans)
     :remove(name, stretch, reason) => @trails.at(name).path.remove(stamp, stretch, reason)
     :restore(name, stretch, seen) => @trails.at(name).path.restore(seen, stretch)
     :note(name, stretch, text) => @trails.at(name).path.add_note(stamp, stretch, text)
@@ -100,6 +130,26 @@ pub fn Atlas.apply(edit self, stamp: Stamp, change: Change) {
       @routes.add(Name { word, author: stamp.author }, legs)
     }
   }
+
+  prove every name: Name {
+    if before.get(name) is some(was) {
+      @trails.get(name) is some(now) and is_step(now.path, was.path, name, new)
+    }
+  }
+
+  prove every name: Name {
+    if @trails.get(name) is some(now) { is_merge_of(now.path, name, @applied + [new]) }
+  } by {
+    if @trails.get(name) is some(now) {
+      if before.get(name) is some(was) {
+        merge.step_keeps_merge(now.path, was.path, name, @applied, new)
+      } else {
+        merge.new_path_is_merge(now.path, name, @applied, new)
+      }
+    }
+  }
+
+  @applied = proof_only(@applied + [new])
 }
 
 fn Atlas.can_follow(self, legs: [Leg]) -> Bool {

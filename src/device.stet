@@ -19,6 +19,7 @@ pub type Device {
   pub readonly history: History = History(),
   pub readonly atlas: Atlas = Atlas(),
 }
+  claim every made in @atlas.applied { @history.has(made.stamp) }
 
 // Starts a device with whatever its storage holds, which is nothing the first time.
 pub fn Device.start(name: Str) -> Device {

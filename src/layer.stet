@@ -41,6 +41,12 @@ pub spec fn repainted<T>(top: (Stamp, T)?, new: Patch<T>, ground: Point) -> (Sta
   if new.stretch.covers(ground) and not stamp > new.stamp { (new.stamp, new.value) } else { top }
 }
 
+// What's on top once an edit has given this ground a value, if it gives one.
+pub spec fn covered<T>(top: (Stamp, T)?, stamp: Stamp, given: T?) -> (Stamp, T)? {
+  (earlier, _) = try top
+  if given is some(value) and not earlier > stamp { (stamp, value) } else { top }
+}
+
 // `base` has to cover the whole path.
 pub fn Layer.new<T>(take base: Patch<T>) -> Layer<T> {
   claim identical(result.patches, [old base])

@@ -15,8 +15,13 @@ pub fn Markings.new() -> Markings {
     every ground: Point { not result.marks(stamp, ground) }
   }
 
+  claim every stamp: Stamp { not result.knows(stamp) }
+
   Markings {}
 }
+
+// Whether the edit with this stamp has arrived, even if it's all been erased since.
+pub spec fn Markings.knows(self, stamp: Stamp) -> Bool { @by_stamp.has(stamp) }
 
 // Whether the edit with this stamp still marks this ground.
 pub spec fn Markings.marks(self, stamp: Stamp, ground: Point) -> Bool {
@@ -31,6 +36,8 @@ pub fn Markings.add(edit self, stamp: Stamp, stretch: Stretch, text: Str) {
     }
   }
 
+  claim every other: Stamp { @knows(other) == (other == stamp or (old self).knows(other)) }
+
   @by_stamp[stamp] = Marking { text, stretches: [stretch] }
 }
 
@@ -42,6 +49,9 @@ pub fn Markings.erase(edit self, stamps: [Stamp], stretch: Stretch) {
         == ((old self).marks(stamp, ground) and not (stamps.has(stamp) and stretch.covers(ground)))
     }
   }
+
+  claim every stamp: Stamp { @knows(stamp) == (old self).knows(stamp) }
+  claim every stamp in stamps { @knows(stamp) }
 
   for stamp in stamps {
     edit marking = @by_stamp.get(stamp) else panic("a marking arrives before what erases it")

@@ -2,7 +2,7 @@
 // segments, which are worked out afresh whenever someone looks.
 part proofs/path
 
-import ./layer { Layer, Patch, covers_once, repainted, top_is_its_patch }
+import ./layer { Layer, Patch, covered, covers_once, repainted, top_is_its_patch }
 import ./markings { Markings, Sighting, shows }
 import ./stamp { Stamp }
 import ./stretch { Offset, Point, Span, Stretch, is_walk_of }
@@ -31,12 +31,26 @@ pub type Path {
 // A part of a walk that has no junction inside it.
 pub data Segment { span: Span, metres: Int, breaks: List<Sighting>, notes: List<Sighting> }
 
+// Whether the path is just as it was drawn.
+pub spec fn Path.is_fresh(self, stamp: Stamp, metres: Metres) -> Bool {
+  @whole.high == Offset(metres)
+    and @splits.is_empty()
+    and (every ground: Point {
+      if @whole.covers(ground) {
+        @survey.drawings.top(ground) == (stamp, Drawing { stretch: @whole, metres })
+          and @runs_upward.top(ground) == (stamp, true)
+      }
+    })
+    and every other: Stamp, ground: Point {
+      not @removals.knows(other)
+        and not @removals.marks(other, ground)
+        and not @notes.marks(other, ground)
+    }
+}
+
 pub fn Path.new(stamp: Stamp, metres: Metres) -> Path {
-  claim result.whole.low == 0 and result.whole.high == Offset(metres) and result.splits.is_empty()
+  claim result.is_fresh(stamp, metres)
   claim result.survey.exact_length(result.whole.toward(true)) == metres
-  claim every ground: Point {
-    if result.whole.covers(ground) { result.rises_at(ground) == true }
-  }
 
   whole = Stretch { low: 0, high: Offset(metres) }
   Path {
@@ -151,17 +165,38 @@ pub fn Path.reversal(self, stretch: Stretch) -> List<Span> {
   spans
 }
 
-// Makes the span's ground run its way, except where a later reversal got there first.
-pub fn Path.orient(edit self, stamp: Stamp, span: Span) {
-  require @has_junction(span.from) and @has_junction(span.to)
-  spec patch = Patch { stretch: span.stretch(), stamp, value: span.is_rising() }
+// Whether the last of the spans that's on this ground rises.
+pub spec fn direction_in(spans: [Span], ground: Point) -> Bool? {
+  last = try spans.last()
+  if last.stretch().covers(ground) {
+    last.is_rising()
+  } else {
+    direction_in(spans[..spans.size - 1], ground)
+  }
+}
+
+// Makes each span's ground run its way, except where a later reversal got there first.
+pub fn Path.orient(edit self, stamp: Stamp, spans: [Span]) {
   claim every ground: Point {
-    @runs_upward.top(ground) == repainted((old @runs_upward).top(ground), patch, ground)
+    @runs_upward.top(ground)
+      == covered((old @runs_upward).top(ground), stamp, direction_in(spans, ground))
   }
 
   claim identical(self, Path { ..old self, runs_upward: @runs_upward })
 
-  @runs_upward.paint(Patch { stretch: span.stretch(), stamp, value: span.is_rising() })
+  for i, span in spans {
+    invariant identical(self, Path { ..old self, runs_upward: @runs_upward })
+    invariant every ground: Point {
+      @runs_upward.top(ground)
+        == covered((old @runs_upward).top(ground), stamp, direction_in(spans[..i], ground))
+    }
+
+    if not (@has_junction(span.from) and @has_junction(span.to)) {
+      panic("a reversal arrives after the splits at its ends")
+    }
+
+    @runs_upward.paint(Patch { stretch: span.stretch(), stamp, value: span.is_rising() })
+  }
 }
 
 // Whether a segment's span goes the way that the segment itself now runs.

@@ -61,9 +61,7 @@ fn Path.directions(self) -> List<(Point, Point)> {
   @segments().map(segment => (segment.span.from, segment.span.to))
 }
 
-fn Path.reverse(edit self, time: Int, stretch: Stretch) {
-  for span in @reversal(stretch) { @orient(stamp(time), span) }
-}
+fn Path.reverse(edit self, time: Int, stretch: Stretch) { @orient(stamp(time), @reversal(stretch)) }
 
 test "a reversal turns each of its segments round, and both halves of one that's split later" {
   var path = Path(stamp(1), 1000)
@@ -81,8 +79,8 @@ test "a reversal turns each of its segments round, and both halves of one that's
 test "two hikers who make the same reversal don't undo each other" {
   var path = Path(stamp(1), 1000)
   [span] = path.reversal(path.whole) else panic("an unsplit path runs one way")
-  path.orient(stamp(2), span)
-  path.orient(stamp(3), span)
+  path.orient(stamp(2), [span])
+  path.orient(stamp(3), [span])
   expect path.directions() == [(1000, 0)]
 }
 

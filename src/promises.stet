@@ -55,8 +55,7 @@ pub fn two_splits_both_take_effect(path: Path, first: Point, second: Point, leg:
   after.walk(leg).all(segment => not segment.span.passes(first) and not segment.span.passes(second))
 }
 
-pub fn reversal_keeps_the_walk(path: Path, stamp: Stamp, reversed: Span, leg: Span) -> Bool {
-  require path.has_junction(reversed.from) and path.has_junction(reversed.to)
+pub fn reversal_keeps_the_walk(path: Path, stamp: Stamp, reversed: [Span], leg: Span) -> Bool {
   claim result
 
   var after = copy path
@@ -96,6 +95,7 @@ pub fn split_keeps_every_route(
   word: Text,
   route: Name,
 ) -> ProofOnly<Bool> {
+  proved require every made in atlas.applied { made.stamp != stamp }
   claim result
 
   var after = copy atlas
@@ -129,6 +129,8 @@ pub fn two_splits_cut_every_route(
   second: (Stamp, Place, Text),
   route: Name,
 ) -> Bool {
+  proved require first.0 != second.0
+  proved require every made in atlas.applied { made.stamp != first.0 and made.stamp != second.0 }
   claim result
 
   var after = copy atlas

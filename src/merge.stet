@@ -1,0 +1,134 @@
+// What a path has to be once some edits have arrived. Only claims use this module. It asks only
+// whether an edit is in the list, and never where, so the order of arrival can't matter.
+part proofs/merge
+
+import ./change { Place }
+import ./directory { Name }
+import ./history { Edit }
+import ./layer { covered }
+import ./path { Path, direction_in }
+import ./stamp { Stamp }
+import ./stretch { Offset, Point, Stretch }
+import ./survey { Drawing }
+
+// The path that the edit draws or changes.
+pub spec fn path_of(made: Edit) -> Name? {
+  match made.change {
+    :draw(word, _, _, _) => Name { word, author: made.stamp.author }
+    :split(place, _) => place.path
+    :redraw(name, _)
+      | :orient(name, _)
+      | :remove(name, _, _)
+      | :restore(name, _, _)
+      | :note(name, _, _) => name
+    :suggest(_, _) => none
+  }
+}
+
+spec fn drawing_given(made: Edit, name: Name, ground: Point) -> Drawing? {
+  if path_of(made) != name { return none }
+  drawing = match made.change {
+    :draw(_, metres, _, _) => Drawing { stretch: Stretch { low: 0, high: Offset(metres) }, metres }
+    :redraw(_, redrawn) => redrawn
+    else => return none
+  }
+
+  if drawing.stretch.covers(ground) { drawing } else { none }
+}
+
+spec fn direction_given(made: Edit, name: Name, ground: Point) -> Bool? {
+  if path_of(made) != name { return none }
+  match made.change {
+    :draw(_, _, _, _) => true
+    :orient(_, spans) => direction_in(spans, ground)
+    else => none
+  }
+}
+
+spec fn splits(made: Edit, name: Name, point: Point) -> Bool {
+  made.change is :split(place, _) and place == Place { path: name, point }
+}
+
+spec fn removes(made: Edit, name: Name, stamp: Stamp, ground: Point) -> Bool {
+  made.stamp == stamp
+    and made.change is :remove(on, stretch, _)
+    and on == name
+    and stretch.covers(ground)
+}
+
+spec fn restores(made: Edit, name: Name, stamp: Stamp, ground: Point) -> Bool {
+  made.change is :restore(on, stretch, seen)
+    and on == name
+    and seen.has(stamp)
+    and stretch.covers(ground)
+}
+
+spec fn notes(made: Edit, name: Name, stamp: Stamp, ground: Point) -> Bool {
+  made.stamp == stamp
+    and made.change is :note(on, stretch, _)
+    and on == name
+    and stretch.covers(ground)
+}
+
+// Whether `top` is what the latest of the edits that give a value gave.
+spec fn is_latest<T>(top: (Stamp, T)?, edits: [Edit], given: fn(Edit) -> T?) -> Bool {
+  (stamp, value) = top else return false
+  (any made in edits { made.stamp == stamp and identical(given(made), some(value)) })
+    and every made in edits { given(made) is none or not made.stamp > stamp }
+}
+
+pub spec fn is_merge_of(path: Path, name: Name, edits: [Edit]) -> Bool {
+  opaque
+  has_its_splits(path, name, edits)
+    and has_its_drawings(path, name, edits)
+    and has_its_directions(path, name, edits)
+    and has_its_removals(path, name, edits)
+    and has_its_notes(path, name, edits)
+}
+
+spec fn has_its_splits(path: Path, name: Name, edits: [Edit]) -> Bool {
+  every point: Point {
+    path.splits.has(point) == any made in edits { splits(made, name, point) }
+  }
+}
+
+spec fn has_its_drawings(path: Path, name: Name, edits: [Edit]) -> Bool {
+  every ground: Point {
+    if path.whole.covers(ground) {
+      is_latest(path.survey.drawings.top(ground), edits, made => drawing_given(made, name, ground))
+    }
+  }
+}
+
+spec fn has_its_directions(path: Path, name: Name, edits: [Edit]) -> Bool {
+  every ground: Point {
+    if path.whole.covers(ground) {
+      is_latest(path.runs_upward.top(ground), edits, made => direction_given(made, name, ground))
+    }
+  }
+}
+
+// A removal stands wherever no restoration that lists it has lifted it.
+spec fn has_its_removals(path: Path, name: Name, edits: [Edit]) -> Bool {
+  (every stamp: Stamp, ground: Point {
+    path.removals.marks(stamp, ground)
+      == ((any made in edits { removes(made, name, stamp, ground) })
+        and not any made in edits { restores(made, name, stamp, ground) })
+  })
+    and (every stamp: Stamp {
+      if path.removals.knows(stamp) {
+        any made in edits { made.stamp == stamp }
+      }
+    })
+    and every made in edits {
+      if made.change is :restore(on, _, seen) and on == name {
+        every stamp in seen { path.removals.knows(stamp) }
+      }
+    }
+}
+
+spec fn has_its_notes(path: Path, name: Name, edits: [Edit]) -> Bool {
+  every stamp: Stamp, ground: Point {
+    path.notes.marks(stamp, ground) == any made in edits { notes(made, name, stamp, ground) }
+  }
+}
