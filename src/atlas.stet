@@ -2,7 +2,7 @@
 import ./change { Change, End, Leg, Place }
 import ./directory { Directory, Name }
 import ./history { Edit }
-import ./merge { is_merge_of, is_step, path_of }
+import ./merge { draws, is_kept, is_merge_of, is_step, path_of, suggests }
 import ./path { Path }
 import ./stamp { Stamp }
 import ./stretch { Point }
@@ -25,6 +25,21 @@ pub type Atlas {
     } else {
       every made in @applied { path_of(made) != name }
     }
+  }
+  claim every name: Name {
+    if @trails.get(name) is some(trail) {
+      any made in @applied { draws(made, name, trail.path.whole, trail.start, trail.end) }
+    }
+  }
+  claim every made in @applied { is_kept(made, @trails, @routes) }
+  claim every name: Name {
+    if @routes.get(name) is some(legs) {
+      any made in @applied { suggests(made, name, legs) }
+    }
+  }
+  // No edit is applied twice.
+  claim every j in 0..@applied.size {
+    every i in 0..j { @applied[i].stamp != @applied[j].stamp }
   }
   // Every route is continuous, whatever has been done to its paths.
   claim every name: Name {

@@ -1,8 +1,8 @@
 // A route as someone would walk it now: its legs, translated into the segments of their paths.
 part proofs/itinerary
 
-import ./atlas { Atlas, is_on_network, junction_on, legs_meet }
-import ./change { Leg }
+import ./atlas { Atlas, is_on_network, is_split_of, junction_on, legs_meet }
+import ./change { Leg, Place }
 import ./directory { Name }
 import ./path { Path, Segment }
 import ./stretch { Point, Span, is_walk_of }

@@ -2,13 +2,14 @@
 // whether an edit is in the list, and never where, so the order of arrival can't matter.
 part proofs/merge
 
-import ./change { Place }
-import ./directory { Name }
+import ./atlas { Trail }
+import ./change { End, Leg, Place }
+import ./directory { Directory, Name }
 import ./history { Edit }
 import ./layer { covered }
 import ./path { Path, direction_in }
 import ./stamp { Stamp }
-import ./stretch { Offset, Point, Stretch }
+import ./stretch { Offset, Point, Span, Stretch }
 import ./survey { Drawing }
 
 // The path that the edit draws or changes.
@@ -22,6 +23,39 @@ pub spec fn path_of(made: Edit) -> Name? {
       | :restore(name, _, _)
       | :note(name, _, _) => name
     :suggest(_, _) => none
+  }
+}
+
+// Whether the edit draws this path, with these points and between these junctions.
+pub spec fn draws(made: Edit, name: Name, whole: Stretch, start: Place, end: Place) -> Bool {
+  made.change is :draw(_, metres, first, last)
+    and path_of(made) == name
+    and whole.low == 0
+    and whole.high == Offset(metres)
+    and start == junction_for(first, Place { path: name, point: whole.low })
+    and end == junction_for(last, Place { path: name, point: whole.high })
+}
+
+spec fn junction_for(end: End, tip: Place) -> Place {
+  if end is :junction(place) { place } else { tip }
+}
+
+pub spec fn suggests(made: Edit, name: Name, legs: [Leg]) -> Bool {
+  made.change is :suggest(word, given)
+    and name == Name { word, author: made.stamp.author }
+    and legs == given
+}
+
+// Whether the path or the route that the edit makes, if any, is there as it was made.
+pub spec fn is_kept(made: Edit, trails: Directory<Trail>, routes: Directory<List<Leg>>) -> Bool {
+  match made.change {
+    :draw(word, _, _, _) => {
+      name = Name { word, author: made.stamp.author }
+      trails.get(name) is some(trail)
+        and draws(made, name, trail.path.whole, trail.start, trail.end)
+    }
+    :suggest(word, legs) => routes.get(Name { word, author: made.stamp.author }) == legs
+    else => true
   }
 }
 
@@ -131,4 +165,20 @@ spec fn has_its_notes(path: Path, name: Name, edits: [Edit]) -> Bool {
   every stamp: Stamp, ground: Point {
     path.notes.marks(stamp, ground) == any made in edits { notes(made, name, stamp, ground) }
   }
+}
+
+pub spec fn have_same_edits(a: [Edit], b: [Edit]) -> Bool {
+  (every made in a { b.has(made) }) and every made in b { a.has(made) }
+}
+
+// Whether the paths have the same splits, lengths, directions, removals and notes.
+pub spec fn are_alike(a: Path, b: Path) -> Bool {
+  a.whole == b.whole
+    and a.splits == b.splits
+    and (every span: Span { a.survey.exact_length(span) == b.survey.exact_length(span) })
+    and (every ground: Point { a.rises_at(ground) == b.rises_at(ground) })
+    and every stamp: Stamp, ground: Point {
+      a.removals.marks(stamp, ground) == b.removals.marks(stamp, ground)
+        and a.notes.marks(stamp, ground) == b.notes.marks(stamp, ground)
+    }
 }

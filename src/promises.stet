@@ -5,6 +5,7 @@ import ./change { Place }
 import ./directory { Name }
 import ./itinerary { are_pieces_of, is_broken, is_true_to }
 import ./markings { shows }
+import ./merge { are_alike, have_same_edits }
 import ./path { Path }
 import ./stamp { Stamp }
 import ./stretch { Point, Span, Stretch, is_walk_of }
@@ -113,7 +114,10 @@ pub fn split_keeps_every_route(
   prove are.sum(stage => stage.segment.metres) == were.sum(stage => stage.segment.metres)
   prove is_broken(are) == is_broken(were)
   prove every stage in are { atlas.trails.get(stage.path) is not none }
-  prove every stage in are { is_true_to(atlas, stage) }
+  prove every stage in are { is_true_to(atlas, stage) } by {
+    itinerary.true_before_split(after, atlas, place, stage)
+  }
+
   proof_only(
     are.sum(stage => stage.segment.metres) == were.sum(stage => stage.segment.metres)
       and are_pieces_of(are.map(stage => stage.leg()), legs)
@@ -141,4 +145,18 @@ pub fn two_splits_cut_every_route(
       place => stage.path != place.path or not stage.segment.span.passes(place.point)
     )
   })
+}
+
+// Atlases that have had the same edits, in whatever orders, have the same routes and paths.
+pub proof fn same_edits_same_network(a: Atlas, b: Atlas, name: Name) {
+  require have_same_edits(a.applied, b.applied)
+  claim a.routes.get(name) == b.routes.get(name)
+  claim (a.trails.get(name) is none) == (b.trails.get(name) is none)
+  claim if a.trails.get(name) is some(ours) and b.trails.get(name) is some(theirs) {
+    ours.start == theirs.start and ours.end == theirs.end and are_alike(ours.path, theirs.path)
+  }
+
+  if a.trails.get(name) is some(ours) and b.trails.get(name) is some(theirs) {
+    merge.merges_are_alike(ours.path, theirs.path, name, a.applied, b.applied)
+  }
 }

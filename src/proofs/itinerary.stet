@@ -36,3 +36,14 @@ proof fn joined_legs_meet(atlas: Atlas, a: [Leg], b: [Leg]) {
 
   claim legs_meet(atlas.trails, a + b)
 }
+
+pub proof fn true_before_split(after: Atlas, before: Atlas, place: Place, stage: Stage) {
+  require is_true_to(after, stage)
+  require is_split_of(
+    after.trails.get(stage.path),
+    before.trails.get(stage.path),
+    stage.path,
+    place,
+  )
+  claim is_true_to(before, stage)
+}

@@ -66,3 +66,68 @@ pub proof fn new_path_is_merge(path: Path, name: Name, edits: [Edit], new: Edit)
   prove has_its_removals(path, name, edits + [new])
   prove has_its_notes(path, name, edits + [new])
 }
+
+pub proof fn merges_are_alike(a: Path, b: Path, name: Name, ours: [Edit], theirs: [Edit]) {
+  require is_merge_of(a, name, ours) and is_merge_of(b, name, theirs) and a.whole == b.whole
+  require have_same_edits(ours, theirs)
+  require every x in ours {
+    every y in ours { x.stamp != y.stamp or x == y }
+  }
+
+  claim are_alike(a, b)
+
+  prove every point: Point { a.splits.has(point) == b.splits.has(point) }
+  prove a.splits == b.splits by { same_members_sorted(a.splits, b.splits, (x, y) => x < y) }
+  prove every ground: Point {
+    a.survey.drawings.top(ground) == b.survey.drawings.top(ground)
+  } by {
+    layer.covers_once(a.survey.drawings, a.whole, ground)
+    layer.covers_once(b.survey.drawings, b.whole, ground)
+    latest_is_unique(
+      a.survey.drawings.top(ground),
+      b.survey.drawings.top(ground),
+      ours,
+      theirs,
+      made => drawing_given(made, name, ground),
+    )
+  }
+
+  prove every span: Span { a.survey.exact_length(span) == b.survey.exact_length(span) } by {
+    survey.same_drawings_same_length(a.survey, b.survey, span)
+  }
+
+  prove every ground: Point { a.runs_upward.top(ground) == b.runs_upward.top(ground) } by {
+    layer.covers_once(a.runs_upward, a.whole, ground)
+    layer.covers_once(b.runs_upward, b.whole, ground)
+    latest_is_unique(
+      a.runs_upward.top(ground),
+      b.runs_upward.top(ground),
+      ours,
+      theirs,
+      made => direction_given(made, name, ground),
+    )
+  }
+
+  prove every stamp: Stamp, ground: Point {
+    a.removals.marks(stamp, ground) == b.removals.marks(stamp, ground)
+  }
+
+  prove every stamp: Stamp, ground: Point {
+    a.notes.marks(stamp, ground) == b.notes.marks(stamp, ground)
+  }
+}
+
+proof fn latest_is_unique<T>(
+  a: (Stamp, T)?,
+  b: (Stamp, T)?,
+  ours: [Edit],
+  theirs: [Edit],
+  given: fn(Edit) -> T?,
+) {
+  require have_same_edits(ours, theirs)
+  require every x in ours {
+    every y in ours { x.stamp != y.stamp or x == y }
+  }
+
+  claim if is_latest(a, ours, given) and is_latest(b, theirs, given) { identical(a, b) }
+}
