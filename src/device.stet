@@ -19,7 +19,8 @@ pub type Device {
   pub readonly history: History = History(),
   pub readonly atlas: Atlas = Atlas(),
 }
-  claim every made in @atlas.applied { @history.has(made.stamp) }
+  // The atlas has had each edit in the history, once, and no others.
+  claim @atlas.applied == @history.log
 
 // Starts a device with whatever its storage holds, which is nothing the first time.
 pub fn Device.start(name: Str) -> Device {
