@@ -32,6 +32,21 @@ pub type History {
     @by_author.get(known.stamp.author) is some(edits) and edits.has(known)
   }
 
+// Some of one history's edits, for a device that has all those that `follow` includes. Only
+// `History.offer` makes one, so its claims hold however late or often the network delivers it.
+pub type Offer {
+  pub readonly follow: Versions,
+  pub readonly edits: List<Edit>,
+  pub readonly source: ProofOnly<List<Edit>>,  // The sender's log.
+}
+  claim is_rising(@edits) and every sent in @edits { @source.has(sent) }
+  // It skips nothing that's earlier than an edit that it has.
+  claim every sent in @edits {
+    every known in @source {
+      if known.stamp < sent.stamp { includes(@follow, known.stamp) or @edits.has(known) }
+    }
+  }
+
 // Whether the edits are in order of their stamps, with none twice.
 pub spec fn is_rising(edits: [Edit]) -> Bool {
   every j in 0..edits.size {
@@ -82,9 +97,24 @@ pub fn History.add(edit self, new: Edit) {
   @log = proof_only(@log + [new])
 }
 
+// What to send to a device with `versions`, or none if it lacks nothing.
+pub fn History.offer(self, versions: Versions, limit: Size) -> Offer? {
+  require limit > 0
+  claim (result is none) == every known in @log { includes(versions, known.stamp) }
+  claim if result is some(offer) {
+    offer.source == @log
+      and identical(offer.follow, versions)
+      and offer.edits.size > 0
+      and every sent in offer.edits { not includes(versions, sent.stamp) }
+  }
+
+  edits = @missing_from(versions, limit)
+  if edits.is_empty() { none } else { Offer { follow: versions, edits, source: @log } }
+}
+
 // The earliest edits that a device with `versions` lacks, in order of their stamps. An edit is
 // later than all that it relies on, so these can be applied in this order, wherever `limit` falls.
-pub fn History.missing_from(self, versions: Versions, limit: Size) -> List<Edit> {
+fn History.missing_from(self, versions: Versions, limit: Size) -> List<Edit> {
   claim is_rising(result) and result.size <= limit
   claim every sent in result { @log.has(sent) and not includes(versions, sent.stamp) }
 
