@@ -26,7 +26,13 @@ pub type Device {
 // Starts a device with whatever its storage holds, which is nothing the first time.
 pub fn Device.start(name: Str) -> Device {
   var device = Device { name }
-  for saved in journal.recover() { device.apply(saved) }
+  saved = journal.recover()
+  for i, made in saved {
+    invariant device.history.log == saved[..i]
+
+    device.apply(made)
+  }
+
   device
 }
 
@@ -155,6 +161,8 @@ fn Device.learn(edit self, edits: List<Edit>) {
 }
 
 fn Device.apply(edit self, new: Edit) {
+  claim @history.log == old @history.log + [new] and @name == old @name
+
   @history.add(new)
   @atlas.apply(new.stamp, new.change)
 }

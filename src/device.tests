@@ -75,6 +75,23 @@ test "a long history arrives in parts, each of which can be applied" {
   expect cy.history.size == 81 and report.paths(cy.atlas) == report.paths(ann.atlas)
 }
 
+test "a crash as a reply is saved keeps all of its edits or none, and they're sent again" {
+  var ann = blank("ann"), disk = Disk {}
+  ann.record(:draw("ridge", "gate", "summit", 1000))
+  ann.record(:split("ridge", 400, "saddle"))
+  var bo = blank("bo")
+  percent = each(0..=100)
+  disk.tear = Tear { percent, is_padded: each(false, true) }
+  with Storage = edit disk {
+    expect bo.receive(offer(edit ann, bo)) fails PowerCut {}
+    bo = Device.start("bo")
+    expect bo.history.size == if percent == 100 { 2 } else { 0 }
+
+    if ann.receive(bo.summary()) is some(again) { _ = bo.receive(again) }
+    expect report.paths(Device.start("bo").atlas) == report.paths(ann.atlas)
+  }
+}
+
 test "a crash in the middle of a save loses only that edit, and later saves are kept" {
   var ann = ann_with_ridge()
   percent = each(0..=100)

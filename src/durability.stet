@@ -1,0 +1,95 @@
+// The rule that a crash loses no accepted edit, for a device and its simulated disk together. The
+// program never calls these functions. Each is proved to return true, whatever it's given.
+import ./device { Device, Message }
+import ./disk { Disk }
+import ./history { Edit }
+import ./journal { Record, Storage, begins_with, bytes_of, edits_of, has_only, whole_size }
+import ./request { Request }
+
+// Whether the disk has just these records, and they have just this log.
+pub spec fn holds(disk: Disk, records: [Record], log: [Edit]) -> Bool {
+  begins_with(disk.bytes, records)
+    and bytes_of(records).size == disk.bytes.size
+    and edits_of(records) == log
+}
+
+// A restart gives back every saved edit, whatever has been left after them. Unless that passes for
+// a whole record, it gives back nothing else, and cuts it off.
+pub fn restart_recovers(
+  disk: Disk,
+  name: Text,
+  records: ProofOnly<List<Record>>,
+) -> ProofOnly<Bool> {
+  proved require begins_with(disk.bytes, records) and records.size <= Size.max_items()
+  claim result
+
+  var after = copy disk
+  device = with Storage = edit after { Device.start(name) }
+  prove after.bytes.is_prefix_of(disk.bytes)
+  prove bytes_of(records).size <= after.bytes.size
+  prove edits_of(records).is_prefix_of(device.history.log)
+  prove begins_with(after.bytes, records)
+  prove if has_only(disk.bytes, records) {
+    after.bytes.size == bytes_of(records).size and edits_of(records) == device.history.log
+  }
+
+  proof_only(
+    edits_of(records).is_prefix_of(device.history.log)
+      and begins_with(after.bytes, records)
+      and (not has_only(disk.bytes, records) or holds(after, records, device.history.log))
+  )
+}
+
+// A record that's merely cut short never passes for a whole one. One that's padded with zeros
+// could, by a chance of one in 2^32 that its checksum is right.
+pub proof fn short_record_is_not_whole(record: [u8], edits: List<Edit>, kept: Size) {
+  require journal.is_record(record, edits) and kept < record.size
+  claim journal.whole_size(record[..kept]) is none
+}
+
+pub type Event = request(Request) | message(Message)
+
+// Whatever a device is asked or told, all that it has afterward is on its disk. If the power is cut
+// as it saves, the disk still begins with all that it had before.
+pub fn saved_before_used(
+  device: Device,
+  disk: Disk,
+  event: Event,
+  records: ProofOnly<List<Record>>,
+) -> ProofOnly<Bool> {
+  proved require holds(disk, records, device.history.log)
+  claim result
+
+  var running = copy device, after = copy disk, is_cut = false
+  with Storage = edit after {
+    match event {
+      :request(request) => running.record(request)
+      :message(message) => _ = running.receive(message)
+    }
+  } catch e {
+    is_cut = e is journal.PowerCut(_)
+  }
+
+  prove disk.bytes.is_prefix_of(after.bytes)
+  prove device.history.log.is_prefix_of(running.history.log)
+  prove if is_cut { running.history.log == device.history.log }
+  prove is_cut
+    or (after.bytes == disk.bytes and running.history.log == device.history.log)
+    or journal.is_record(
+      after.bytes[disk.bytes.size..],
+      running.history.log[device.history.log.size..],
+    )
+  spec log = running.history.log
+  spec added = Record {
+    bytes: after.bytes[disk.bytes.size..],
+    edits: log[device.history.log.size..],
+  }
+
+  proof_only(
+    if is_cut {
+      log == device.history.log and begins_with(after.bytes, records)
+    } else {
+      holds(after, records, log) or holds(after, records + [added], log)
+    }
+  )
+}
