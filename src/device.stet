@@ -63,7 +63,6 @@ pub fn Device.record(edit self, request: Request) {
 
   change = request.to_change(@atlas, @name)
   new = Edit { stamp: @history.next_stamp(@name), change }
-  prove every known in @history.log { @history.has(known.stamp) }
   spec log = @history.log
   prove every ledger: List<Entry> {
     longer = ledger + [Entry { made: new, seen: log }]

@@ -26,12 +26,6 @@ pub fn restart_recovers(
   var after = copy disk
   device = with Storage = edit after { Device.start(name) }
   prove after.bytes.is_prefix_of(disk.bytes)
-  prove bytes_of(records).size <= after.bytes.size
-  prove edits_of(records).is_prefix_of(device.history.log)
-  prove begins_with(after.bytes, records)
-  prove if has_only(disk.bytes, records) {
-    after.bytes.size == bytes_of(records).size and edits_of(records) == device.history.log
-  }
 
   proof_only(
     edits_of(records).is_prefix_of(device.history.log)
@@ -70,9 +64,6 @@ pub fn saved_before_used(
     is_cut = e is journal.PowerCut(_)
   }
 
-  prove disk.bytes.is_prefix_of(after.bytes)
-  prove device.history.log.is_prefix_of(running.history.log)
-  prove if is_cut { running.history.log == device.history.log }
   prove is_cut
     or (after.bytes == disk.bytes and running.history.log == device.history.log)
     or journal.is_record(

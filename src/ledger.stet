@@ -56,15 +56,7 @@ proof fn adding_keeps_order(log: [Edit], source: [Edit], new: Edit, ledger: [Ent
 
   prove every earlier in source {
     if earlier.stamp < new.stamp { log.has(earlier) }
-  } by {
-    reached_is_held(log, ledger, earlier)
   }
-
-  prove any entry in ledger {
-    entry.made == new and every earlier in entry.seen { log.has(earlier) }
-  }
-
-  prove every i in 0..=log.size { (log + [new])[..i] == log[..i] }
 }
 
 pub proof fn adding_all_keeps_order(log: [Edit], source: [Edit], fresh: [Edit], ledger: [Entry]) {
@@ -82,7 +74,6 @@ pub proof fn adding_all_keeps_order(log: [Edit], source: [Edit], fresh: [Edit], 
     before = fresh[..fresh.size - 1]
     adding_all_keeps_order(log, source, before, ledger)
     adding_keeps_order(log + before, source, new, ledger)
-    prove log + before + [new] == log + fresh
   }
 }
 
@@ -100,8 +91,6 @@ pub proof fn making_keeps_order(log: [Edit], new: Edit, ledger: [Entry]) {
 
   spec longer = ledger + [Entry { made: new, seen: log }]
   claim is_ledger(longer) and follows(log + [new], longer)
-
-  prove every i in 0..=log.size { (log + [new])[..i] == log[..i] }
 }
 
 // A device still follows the ledger when someone else makes an edit, or when a crash loses the end
@@ -109,6 +98,4 @@ pub proof fn making_keeps_order(log: [Edit], new: Edit, ledger: [Entry]) {
 pub proof fn order_lasts(log: [Edit], kept: Size, ledger: [Entry], later: [Entry]) {
   require follows(log, ledger) and kept <= log.size
   claim follows(log[..kept], ledger + later)
-
-  prove every i in 0..kept { log[..kept][..i] == log[..i] }
 }

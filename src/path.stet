@@ -184,13 +184,7 @@ pub fn Path.orient(edit self, stamp: Stamp, spans: [Span]) {
 
   claim identical(self, Path { ..old self, runs_upward: @runs_upward })
 
-  for i, span in spans {
-    invariant identical(self, Path { ..old self, runs_upward: @runs_upward })
-    invariant every ground: Point {
-      @runs_upward.top(ground)
-        == covered((old @runs_upward).top(ground), stamp, direction_in(spans[..i], ground))
-    }
-
+  for span in spans {
     if not (@has_junction(span.from) and @has_junction(span.to)) {
       panic("a reversal arrives after the splits at its ends")
     }
@@ -208,7 +202,6 @@ pub fn Path.is_forward(self, span: Span) -> Bool {
   }
 
   proof top_is_its_patch(@runs_upward, span.stretch().low)
-  proof covers_once(@runs_upward, @whole, span.stretch().low)
   prove every ground: Point {
     if @whole.includes(span.stretch())
         and (every split in @splits { not span.passes(split) })

@@ -111,9 +111,6 @@ pub fn split_keeps_every_route(
 
   prove legs.sum(leg => itinerary.leg_length(after, leg))
     == legs.sum(leg => itinerary.leg_length(atlas, leg))
-  prove are.sum(stage => stage.segment.metres) == were.sum(stage => stage.segment.metres)
-  prove is_broken(are) == is_broken(were)
-  prove every stage in are { atlas.trails.get(stage.path) is not none }
   prove every stage in are { is_true_to(atlas, stage) } by {
     itinerary.true_before_split(after, atlas, place, stage)
   }

@@ -130,8 +130,7 @@ fn legs(atlas: Atlas, start: Str, steps: [Step]) -> List<Leg> {
   }
 
   var found = List<Leg>(), from = start
-  for i, step in steps {
-    invariant found.size == i and legs_meet(atlas.trails, found)
+  for step in steps {
     invariant if found.last() is some(last) {
       junction_on(atlas.trails, last.path, last.span.to) == atlas.junction_called(from)
     }

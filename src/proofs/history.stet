@@ -31,9 +31,4 @@ proof fn earliest_are_first(edits: [Edit], limit: Size, known: Edit) {
   require is_rising(edits) and is_in_or_after(known, edits, limit)
   claim edits.first_items(limit).has(known)
     or (edits.size >= limit and every sent in edits.first_items(limit) { sent.stamp < known.stamp })
-
-  if 0 < limit <= edits.size and not edits[limit - 1].stamp < known.stamp {
-    prove edits[limit - 1..].count(other => other.stamp < known.stamp) == 0
-    prove edits.count(other => other.stamp < known.stamp) < limit
-  }
 }

@@ -10,21 +10,9 @@ proof fn joined_pieces(pieces: [Leg], legs: [Leg], more: [Leg], leg: Leg) {
 
   last = more[more.size - 1]
   if more.size > 1 {
-    walk_advances(more[..more.size - 1], leg.span.is_rising())
     rest = Leg { ..leg, span: Span { from: leg.span.from, to: last.span.from } }
     joined_pieces(pieces, legs, more[..more.size - 1], rest)
-    prove (pieces + more)[..pieces.size + more.size - 1] == pieces + more[..more.size - 1]
   }
-}
-
-proof fn walk_advances(pieces: [Leg], is_rising: Bool) {
-  require pieces.size > 0 and every piece in pieces { piece.span.is_rising() == is_rising }
-  require every i in 1..pieces.size { pieces[i - 1].span.to == pieces[i].span.from }
-
-  spec (start, end) = (pieces[0].span.from, pieces[pieces.size - 1].span.to)
-  claim if is_rising { start < end } else { end < start }
-
-  if pieces.size > 1 { walk_advances(pieces[..pieces.size - 1], is_rising) }
 }
 
 proof fn joined_legs_meet(atlas: Atlas, a: [Leg], b: [Leg]) {

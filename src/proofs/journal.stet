@@ -25,7 +25,6 @@ proof fn next_record(contents: [u8], records: [Record], count: Int) {
 
   prove bytes_of(records)
     == bytes_of(records[..count]) + record.bytes + bytes_of(records[count + 1..])
-  prove record.bytes.is_prefix_of(contents[at..])
   size_ignores_the_rest(record.bytes, contents[at..])
 }
 

@@ -18,7 +18,6 @@ pub proof fn top_is_its_patch<T>(layer: Layer<T>, ground: Point) {
     == every patch in layer.patches { not patch.stretch.covers(ground) }
 
   top_of_row(layer.patches, ground)
-  top_is_covered(layer.patches, ground)
 }
 
 proof fn top_of_row<T>(row: [Patch<T>], ground: Point) {

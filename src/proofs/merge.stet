@@ -46,9 +46,6 @@ pub proof fn step_keeps_merge(now: Path, was: Path, name: Name, edits: [Edit], n
   require every made in edits { made.stamp != new.stamp }
   claim is_merge_of(now, name, edits + [new])
 
-  prove has_its_splits(now, name, edits + [new])
-  prove has_its_drawings(now, name, edits + [new])
-  prove has_its_directions(now, name, edits + [new])
   prove has_its_removals(now, name, edits + [new])
   prove has_its_notes(now, name, edits + [new])
 }
@@ -59,12 +56,6 @@ pub proof fn new_path_is_merge(path: Path, name: Name, edits: [Edit], new: Edit)
     and path.is_fresh(new.stamp, metres)
   require every made in edits { path_of(made) != name }
   claim is_merge_of(path, name, edits + [new])
-
-  prove has_its_splits(path, name, edits + [new])
-  prove has_its_drawings(path, name, edits + [new])
-  prove has_its_directions(path, name, edits + [new])
-  prove has_its_removals(path, name, edits + [new])
-  prove has_its_notes(path, name, edits + [new])
 }
 
 pub proof fn merges_are_alike(a: Path, b: Path, name: Name, ours: [Edit], theirs: [Edit]) {
@@ -76,13 +67,10 @@ pub proof fn merges_are_alike(a: Path, b: Path, name: Name, ours: [Edit], theirs
 
   claim are_alike(a, b)
 
-  prove every point: Point { a.splits.has(point) == b.splits.has(point) }
   prove a.splits == b.splits by { same_members_sorted(a.splits, b.splits, (x, y) => x < y) }
   prove every ground: Point {
     a.survey.drawings.top(ground) == b.survey.drawings.top(ground)
   } by {
-    layer.covers_once(a.survey.drawings, a.whole, ground)
-    layer.covers_once(b.survey.drawings, b.whole, ground)
     latest_is_unique(
       a.survey.drawings.top(ground),
       b.survey.drawings.top(ground),
@@ -98,7 +86,6 @@ pub proof fn merges_are_alike(a: Path, b: Path, name: Name, ours: [Edit], theirs
 
   prove every ground: Point { a.runs_upward.top(ground) == b.runs_upward.top(ground) } by {
     layer.covers_once(a.runs_upward, a.whole, ground)
-    layer.covers_once(b.runs_upward, b.whole, ground)
     latest_is_unique(
       a.runs_upward.top(ground),
       b.runs_upward.top(ground),

@@ -38,13 +38,4 @@ proof fn broken_just_if_removed(path: Path, span: Span, segments: [Segment]) {
   } by {
     prove shows(segment.breaks, segment.breaks[0].stamp, segment.breaks[0].span.stretch().low)
   }
-
-  prove every stamp: Stamp, ground: Point {
-    if span.stretch().covers(ground) and path.removals.marks(stamp, ground) {
-      any segment in segments { segment.breaks.size > 0 }
-    }
-  } by {
-    prove any segment in segments { segment.span.stretch().covers(ground) }
-    prove any segment in segments { shows(segment.breaks, stamp, ground) }
-  }
 }

@@ -69,7 +69,6 @@ proof fn same_drawings_same_climb(a: Survey, b: Survey, low: Point, high: Point)
 
   if low < high {
     one_step(a, low)
-    one_step(b, low)
     same_drawings_same_climb(a, b, low + 0.001, high)
   }
 }
