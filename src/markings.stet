@@ -115,3 +115,14 @@ pub fn Markings.along(self, span: Span) -> List<Sighting> {
     seen => (if span.is_rising() { seen.span.from } else { -seen.span.from }, seen.stamp)
   )
 }
+
+// The edits that still mark some of `stretch`.
+pub fn Markings.stamps_on(self, stretch: Stretch) -> List<Stamp> {
+  claim every stamp: Stamp {
+    result.has(stamp) == any ground: Point { stretch.covers(ground) and @marks(stamp, ground) }
+  }
+
+  sightings = @along(stretch.toward(true))
+  prove every seen in sightings { shows(sightings, seen.stamp, seen.span.stretch().low) }
+  Set.of(sightings.map(seen => seen.stamp)).keys()
+}

@@ -100,16 +100,20 @@ pub spec fn Path.runs_against(self, span: Span) -> Bool {
   }
 }
 
+// Whether the spans are on just the path's ground in `stretch`, and all go against it.
+pub spec fn Path.is_reversal(self, spans: [Span], stretch: Stretch) -> Bool {
+  (every span in spans { stretch.includes(span.stretch()) and @runs_against(span) })
+    and every ground: Point {
+      if stretch.covers(ground) and @whole.covers(ground) {
+        any span in spans { span.stretch().covers(ground) }
+      }
+    }
+}
+
 // The directions that would reverse each segment of `stretch`. An edit carries these, and not the
 // order "turn round", so that two hikers who make the same reversal don't undo each other.
 pub fn Path.reversal(self, stretch: Stretch) -> List<Span> {
-  claim every span in result { stretch.includes(span.stretch()) and @runs_against(span) }
-  claim every ground: Point {
-    if stretch.covers(ground) and @whole.covers(ground) {
-      any span in result { span.stretch().covers(ground) }
-    }
-  }
-
+  claim @is_reversal(result, stretch)
   claim if @has_junction(stretch.low) and @has_junction(stretch.high) {
     every span in result { @has_junction(span.from) and @has_junction(span.to) }
   }

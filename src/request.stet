@@ -3,6 +3,7 @@
 import ./atlas { Atlas, is_on_network, junction_on, legs_meet }
 import ./change { Change, End, Leg, Place }
 import ./directory { Directory, Name }
+import ./stamp { Stamp }
 import ./stretch { Point, Span, Stretch, point_text }
 import ./survey { Drawing, Metres }
 
@@ -28,6 +29,28 @@ fn refusal(reason: Str) -> Refusal { Refusal { reason } }
 pub fn Request.to_change(self, atlas: Atlas, author: Str) -> Change {
   claim if succeeds and result is :suggest(_, route) {
     route.size > 0 and legs_meet(atlas.trails, route)
+  }
+
+  // A restoration lists just the removals that the device has on its stretch.
+  claim if succeeds and self is :restore(_, stretch) {
+    result is :restore(name, lifted, seen)
+      and lifted == stretch
+      and atlas.trails.get(name) is some(trail)
+      and every stamp: Stamp {
+        seen.has(stamp) == any ground: Point {
+          stretch.covers(ground) and trail.path.removals.marks(stamp, ground)
+        }
+      }
+  }
+
+  // A reversal turns round all of its stretch and nothing else, and only between junctions.
+  claim if succeeds and self is :reverse(_, part) {
+    result is :orient(name, spans)
+      and atlas.trails.get(name) is some(trail)
+      and trail.path.is_reversal(spans, part else trail.path.whole)
+      and every span in spans {
+        trail.path.has_junction(span.from) and trail.path.has_junction(span.to)
+      }
   }
 
   match self {
@@ -58,9 +81,9 @@ pub fn Request.to_change(self, atlas: Atlas, author: Str) -> Change {
       :remove(path_reaching(atlas, path, stretch.high), stretch, reason)
     :restore(path, stretch) => {
       name = path_reaching(atlas, path, stretch.high)
-      seen = atlas.trails.at(name).path.removals.along(stretch.toward(true))
+      seen = atlas.trails.at(name).path.removals.stamps_on(stretch)
       if seen.is_empty() { fail refusal("nothing is removed on {path} {stretch}") }
-      :restore(name, stretch, Set.of(seen.map(removal => removal.stamp)).keys())
+      :restore(name, stretch, seen)
     }
     :note(path, stretch, text) => :note(path_reaching(atlas, path, stretch.high), stretch, text)
     :suggest(route, start, steps) =>
