@@ -26,6 +26,7 @@ pub type Atlas {
       every made in @applied { path_of(made) != name }
     }
   }
+  // The paths and routes are just those that were drawn and suggested.
   claim every name: Name {
     if @trails.get(name) is some(trail) {
       any made in @applied { draws(made, name, trail.path.whole, trail.start, trail.end) }

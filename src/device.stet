@@ -10,6 +10,7 @@ import ./ledger {
   Entry, adding_all_keeps_order, follows, has_all_by, is_ledger, making_keeps_order, reaches,
 }
 import ./request { Request }
+import ./stamp { Stamp }
 
 const max_edits_per_message = 64
 
@@ -76,7 +77,12 @@ pub fn Device.record(edit self, request: Request) {
   @learn([new])
 }
 
-pub fn Device.summary(self) -> Message { :summary(@history.versions) }
+pub fn Device.summary(self) -> Message {
+  claim result is :summary(versions)
+    and every stamp: Stamp { includes(versions, stamp) == @history.has(stamp) }
+
+  :summary(@history.versions)
+}
 
 // Returns the reply, if there's anything to say.
 pub fn Device.receive(edit self, message: Message) -> Message? {
