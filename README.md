@@ -56,26 +56,61 @@ journal, so 50,000 take about a minute, and much less with `--crash 0`.
 
 ## What's proved, and what's tested
 
-These are **proved** for every path, and every walk from one of its points to another
-(the claims are in promises, path, markings and survey, in src/):
+The proofs cover every input, for calls that return. None says that the program can't panic.
 
-- A split doesn't change the walk's length. Its segments still run end to end, from the walk's start
-  to its finish, and all in its direction.
-- After two splits, no segment runs through either one. Each bit of the walk's ground is in exactly
-  one segment.
+**Proved of routes** (in promises, itinerary, atlas and report):
+
+- A suggested route's legs meet at junctions, and no later edit changes the route or parts its legs.
+- Its segments run end to end along just those legs, in their order and direction, and none runs
+  through a split. So two splits both take effect, with no gap or overlap.
+- A split leaves each route's length alone, and each segment's `forward` or `backward`.
 - Each segment has a break on just the ground that's removed, and each note on just its own ground.
-- A restoration lifts only the removals that it lists, and only on its stretch.
-- A reversal changes none of the walk's segments, lengths, breaks or notes.
-- No length is negative.
+- A route's first line gives the length of its legs, and says `BROKEN` just if one of them uses
+  removed ground.
 
-It's also proved that a running device changes only after its disk has confirmed a write, so an edit
-that's refused or interrupted leaves its memory as it was.
+**Proved of paths** (in layer, survey, path, request and merge):
 
-The rest is **only tested**: that a route's legs join up, the lengths that redraws give, which way a
-segment runs, which removals a restoration lists, names, the printed text, recovery from a crash, and
-that every edit reaches every device once. The main test plays generated scripts through lost,
-repeated and late messages, partitions, crashes and torn writes, and compares all that's printed with
-a separate model. That all devices end up showing the same routes is also **checked on every run**.
+- Each bit of a path has one length and one direction, which come from the latest edit there. No
+  segment runs both ways, and no length is negative.
+- A redrawn stretch gets its new length, spread evenly, except where a later redraw overlaps it. The
+  rest of the path keeps its own.
+- A reversal asks for all of its stretch to be turned round, and nothing else. It changes no walk's
+  segments, lengths, breaks or notes.
+- A restoration lifts the removals that its device had on its stretch, just there, and no others.
+- Devices that have the same edits, in any order, have the same routes, and the same paths with the
+  same ends, splits, lengths, directions, removed ground and noted ground.
+
+**Proved of each step that a device takes** (in device, history, ledger, journal and durability):
+
+- It applies no edit twice, however late or often a message comes.
+- It applies an edit only after all that the edit's author had seen, if it and the sender had kept to
+  that so far. A new edit keeps to it too, if its device still has all of its own earlier ones.
+- It answers a summary with at least one edit that's lacking, if it has any. A device that gets the
+  answer takes all that's new in it, unless its save fails or it lacks what that summary listed.
+- It changes only after its disk has confirmed a write, and all that it has is then on that disk.
+- A restart gives back every saved edit, in order, whatever a torn write has left after them. It cuts
+  that off, unless it has the size and checksum of a whole record. One that's merely cut short never
+  does.
+
+These steps aren't joined into one proof about a whole run.
+
+**Checked on every run,** by a panic: that a route or a reversal arrives after its paths and
+junctions, that a route's legs meet as it arrives, that a journal has no edit twice, and that all
+devices end up printing the same routes.
+
+**Only tested:**
+
+- Reading a script, finding what a name means, and which lines are accepted or refused. That
+  includes that a split, redraw, removal or note is made at the place that its hiker asked for.
+- Junctions' names, the words of notes and removals, the order of routes, breaks and notes, the
+  distances to breaks and notes, all of `paths`, and the printed text after a route's first line.
+- The simulation, a hiker's repeating of an edit that a crash interrupted, and that every edit does
+  reach every device in the end.
+
+The main tests play generated scripts through lost, repeated and late messages, partitions, crashes
+and torn writes, and compare what's printed and which lines are refused with a separate model. Their
+hikers draw paths while apart, start them at splits, make rings, suggest routes of several legs, clash
+over names, sync while a device is off, and go on editing in the middle of a sync.
 
 ## Where things are
 
@@ -83,7 +118,9 @@ a separate model. That all devices end up showing the same routes is also **chec
 |-|-|
 | stretch, layer, survey, markings, path | One path: its points, lengths, splits, directions, removals and notes |
 | stamp, change, directory, atlas | Edits, and how they merge into a trail network |
-| request, report | From a hiker's words to permanent points, and back |
+| request, itinerary, report | From a hiker's words to permanent points, and back |
 | device, history, journal | The rules that each device follows to sync and to survive a crash |
 | network, disk, simulation | The simulated world and its faults |
 | script, playback, main | The command |
+| promises, merge, ledger, durability | Rules that are there only to be proved. The lemmas are in src/proofs/ |
+| model.tests, wish.tests, outing.tests | The model, and the scripts that are generated from it |
