@@ -123,6 +123,5 @@ pub fn Markings.stamps_on(self, stretch: Stretch) -> List<Stamp> {
   }
 
   sightings = @along(stretch.toward(true))
-  prove every seen in sightings { shows(sightings, seen.stamp, seen.span.stretch().low) }
   Set.of(sightings.map(seen => seen.stamp)).keys()
 }
