@@ -51,3 +51,8 @@ test "a script begins with its devices, and its lines keep their numbers" {
     ..,
   }
 }
+
+test "a stretch with three dots is refused, and isn't taken for some other ground" {
+  expect complaint("bo: remove ridge 500...650")
+    == "500...650 isn't a stretch: expected POINT..POINT"
+}
