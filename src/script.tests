@@ -56,3 +56,23 @@ test "a stretch with three dots is refused, and isn't taken for some other groun
   expect complaint("bo: remove ridge 500...650")
     == "500...650 isn't a stretch: expected POINT..POINT"
 }
+
+// Every word of up to `size` characters that a number could be made of.
+fn number_like_words(size: Int) -> List<Text> {
+  if size == 0 { return [""] }
+  [""] + number_like_words(size - 1).flat_map(word => "05.-e".char_list().map(c => "{word}{c}"))
+}
+
+test "however its ends are spelled, a stretch lies between them or is refused" {
+  spellings = number_like_words(3).filter_map(word => (copy word, point(word)) catch _ { none })
+  for (first, a) in spellings {
+    for (second, b) in spellings {
+      found: Stretch? = stretch("{first}..{second}") catch _ { none }
+      if found is some(part) {
+        expect (part.low, part.high) == (min(a, b), max(a, b))
+      } else {
+        expect a == b or first.ends_with(".") or second.starts_with(".")
+      }
+    }
+  }
+}
