@@ -144,9 +144,13 @@ fn point(word: Str) -> Point {
 
 // The ends may come in either order, so that a span can be copied from a printed route.
 fn stretch(word: Str) -> Stretch {
-  (first, some(second)) =
-    word.cut_text("..") else fail malformed("{word} isn't a stretch: expected POINT..POINT")
-  (a, b) = (point(first), point(second))
+  // With a third dot, 5...6 could be 5..0.6 as well as 5..6.
+  ends = word.split_text("..").list()
+  if ends.size != 2 or word.contains("...") {
+    fail malformed("{word} isn't a stretch: expected POINT..POINT")
+  }
+
+  (a, b) = (point(ends[0]), point(ends[1]))
   if a == b {
     fail malformed("{word} isn't a stretch: its ends are the same")
   }
