@@ -76,3 +76,8 @@ test "however its ends are spelled, a stretch lies between them or is refused" {
     }
   }
 }
+
+test "a carriage return doesn't turn the next line into part of a note" {
+  expect complaint("bo: note ridge 1..2 spring\rbo: remove ridge 5..9 washed out")
+    == "the line has a control character"
+}
