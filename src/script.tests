@@ -81,3 +81,35 @@ test "a carriage return doesn't turn the next line into part of a note" {
   expect complaint("bo: note ridge 1..2 spring\rbo: remove ridge 5..9 washed out")
     == "the line has a control character"
 }
+
+// All that Unicode counts as the end of a line, and that an editor may show as one.
+const line_ends: List<Text> = [
+  "\n",
+  "\r\n",
+  "\r\r\n",
+  "\r",
+  "\u{b}",
+  "\u{c}",
+  "\u{85}",
+  "\u{2028}",
+  "\u{2029}",
+]
+
+test "whatever ends a line, the next command is read or the script is refused" {
+  before =
+    each("", "# a comment", "sync", "partition ann", "bo: remove p 1..2", "bo: note p 1..2 x")
+  end = each(line_ends)
+  script = parse("devices ann bo\n{before}{end}bo: remove p 2.5..10 gone") catch _ {
+    expect not end.ends_with("\n")
+    return
+  }
+
+  expect script.lines.last()?.command == :request(1, :remove("p", gully, "gone"))
+}
+
+test "a control character other than a tab is allowed only in a comment" {
+  control = Char(u8(each(0..32)))
+  if control is '\t' | '\n' { return }
+  expect complaint("bo: note p 1..2 a{control}b") == "the line has a control character"
+  if not line_ends.has("{control}") { expect read_line("# a{control}b\nheal") == :heal }
+}
