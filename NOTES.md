@@ -26,6 +26,8 @@
   goes to the device whose name sorts last.
 - A path or a redrawn stretch is 1 to 40,000,000 whole metres long. A point may have three decimals,
   so that a short stretch can still be split finely after it's redrawn as a long one.
+- A stretch's ends may come in either order. One with three dots, such as `5...6`, makes the script
+  wrong.
 - A redraw spreads its stretch's points evenly. Distances are rounded down to whole metres in a way
   that always adds up, so a very short segment or break can show as 0 m.
 - A redraw doesn't restore a removed stretch. A broken route's length includes its breaks, and a
@@ -38,7 +40,9 @@
 - If hikers who are apart give one name to different paths, junctions or routes, those stay
   different things, and become `lake@ann` and `lake@bo`. The bare name is then refused.
 - A new name can't have `@` or `/` in it or begin with `-`. A device's can't have `:`, `|`, `@` or
-  `/`, or begin with `#`. Control characters are allowed only in comments.
+  `/`, or begin with `#`.
+- A line ends with LF or CR LF. Any other line break inside a line, even a comment, makes the script
+  wrong. Other control characters, apart from tabs, are allowed only in comments.
 - A device refuses a name that's taken or unknown to it, a point past a path's end, a split at a
   junction, a reversal that doesn't end at junctions, a restoration where nothing is removed, and a
   route whose paths don't join its junctions.

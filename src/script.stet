@@ -30,8 +30,8 @@ const no_devices = "a script has to begin with: devices NAME..."
 pub fn parse(text: Str) -> Script {
   var script = Script { devices: [], lines: [] }
   for index, line in text.trim_prefix("\u{feff}").lines() {
-    if line.is_blank() or line.trim().starts_with("#") { continue }
-    script.add_line(index + 1, line) catch Malformed(problem) {
+    if line.is_blank() { continue }
+    script.add_line(index + 1, line.trim()) catch Malformed(problem) {
       fail ScriptError { line: index + 1, reason: problem.reason }
     }
   }
@@ -41,17 +41,27 @@ pub fn parse(text: Str) -> Script {
 }
 
 fn Script.add_line(edit self, number: Int, line: Str) {
-  words = line.words().list()
-
-  // Names and notes are printed, so they mustn't be able to drive a terminal.
-  if words.any(word => word.char_list().any(c => c.is_unsafe_to_print())) {
+  is_comment = line.starts_with("#")
+  if line.char_list().any(c => is_forbidden(c, is_comment)) {
     fail malformed("the line has a control character")
   }
 
+  if is_comment { return }
+  words = line.words().list()
   if @devices.is_empty() {
     @devices = device_names(words)
   } else {
     @lines.push(Line { number, command: @command(words) })
+  }
+}
+
+// Names and notes are printed, so they mustn't be able to drive a terminal. A comment isn't, but it
+// mustn't hide a command that an editor shows on a line of its own.
+fn is_forbidden(c: Char, is_in_comment: Bool) -> Bool {
+  if is_in_comment {
+    c is '\r' | '\u{b}' | '\u{c}' | '\u{85}' | '\u{2028}' | '\u{2029}'
+  } else {
+    c != '\t' and c.is_unsafe_to_print()
   }
 }
 
