@@ -107,3 +107,19 @@ test "a crash in the middle of a save loses only that edit, and later saves are 
   expect report.paths(restarted.atlas) == report.paths(ann.atlas)
   expect restarted.history.versions == ann.history.versions
 }
+
+// Zeros in place of this reason's last eight letters give its record the same checksum.
+test "a torn write isn't taken for an edit, even if its checksum is right" {
+  var ann = ann_with_ridge()
+  percent = each(0..=100)
+  Storage.tear = Tear { percent, is_padded: true }
+  gap = Stretch { low: 5, high: 9 }
+  expect ann.record(:remove("ridge", gap, "bridge aiozlehg")) fails PowerCut {}
+
+  shown = report.paths(Device.start("ann").atlas)
+  if percent == 100 {
+    expect shown.ends_with("at 5..9: bridge aiozlehg (ann)\n")
+  } else {
+    expect shown == report.paths(ann.atlas)
+  }
+}
