@@ -41,6 +41,24 @@ pub proof fn short_record_is_not_whole(record: [u8], edits: List<Edit>, kept: Si
   claim journal.whole_size(record[..kept]) is none
 }
 
+// Wherever the power is cut as edits are saved, a restart has all of them, just as they were, or
+// none. It has nothing else that's new, and neither has the disk.
+pub fn save_is_all_or_nothing(
+  disk: Disk,
+  edits: List<Edit>,
+  records: ProofOnly<List<Record>>,
+) -> ProofOnly<Bool> {
+  proved require holds(disk, records, edits_of(records)) and records.size < Size.max_items()
+  claim result
+
+  var after = copy disk
+  with Storage = edit after { journal.save(edits) } catch journal.PowerCut(_) {}
+  spec added = Record { bytes: after.bytes[disk.bytes.size..], edits }
+  prove has_only(after.bytes, records) or has_only(after.bytes, records + [added])
+  recovered = with Storage = edit after { journal.recover() }
+  proof_only(holds(after, records, recovered) or holds(after, records + [added], recovered))
+}
+
 pub type Event = request(Request) | message(Message)
 
 // Whatever a device is asked or told, all that it has afterward is on its disk. If the power is cut
