@@ -88,9 +88,9 @@ The proofs cover every input, for calls that return. None says that the program 
 - It answers a summary with at least one edit that's lacking, if it has any. A device that gets the
   answer takes all that's new in it, unless its save fails or it lacks what that summary listed.
 - It changes only after its disk has confirmed a write, and all that it has is then on that disk.
-- A restart gives back every saved edit, in order, whatever a torn write has left after them. It cuts
-  that off, unless it has the size and checksum of a whole record. One that's merely cut short never
-  does.
+- A restart gives back every saved edit, in order, whatever a torn write has left after them.
+- A save that's cut short, with or without zeros in place of the rest, leaves all of its edits just as
+  they were made, or none of them. Those are the only ways in which the simulated disk fails.
 
 These steps aren't joined into one proof about a whole run.
 

@@ -34,11 +34,11 @@ pub fn restart_recovers(
   )
 }
 
-// A record that's merely cut short never passes for a whole one. One that's padded with zeros
-// could, by a chance of one in 2^32 that its checksum is right.
-pub proof fn short_record_is_not_whole(record: [u8], edits: List<Edit>, kept: Size) {
+// The start of a record never passes for a whole one, with or without zeros after it.
+pub proof fn torn_record_is_not_whole(record: [u8], edits: List<Edit>, torn: [u8], kept: Size) {
   require journal.is_record(record, edits) and kept < record.size
-  claim journal.whole_size(record[..kept]) is none
+  require record[..kept].is_prefix_of(torn) and every i in kept..torn.size { torn[i] == 0 }
+  claim journal.whole_size(torn) is none
 }
 
 // Wherever the power is cut as edits are saved, a restart has all of them, just as they were, or

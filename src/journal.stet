@@ -1,5 +1,5 @@
 // How a device keeps its edits through a crash. They're appended to its storage as records, each
-// of which is a checksum, a size and some edits.
+// of which is a checksum, a size, some edits and an end mark.
 part proofs/journal
 
 import bytes
@@ -18,13 +18,19 @@ pub data PowerCut {}
 
 const header_size = 8
 
+// A torn write may leave zeros in place of the rest of a record, and for some edits those have the
+// same checksum. They never have this last byte.
+const end_mark: u8 = 0xff
+
 // One call of `save`: the bytes that it appends, and the edits that they hold.
 pub spec data Record { bytes: List<u8>, edits: List<Edit> }
 
 // The size of the first record in `contents`, if it's all there and its checksum is right.
 pub spec fn whole_size(contents: [u8]) -> Int? {
-  size = header_size + Int(try contents.le32(4))
-  if size <= contents.size and contents.le32(0) == crc.crc32c_of(0, contents[4..size]) {
+  size = header_size + Int(try contents.le32(4)) + 1
+  if size <= contents.size
+      and contents[size - 1] == end_mark
+      and contents.le32(0) == crc.crc32c_of(0, contents[4..size]) {
     size
   } else {
     none
@@ -34,7 +40,7 @@ pub spec fn whole_size(contents: [u8]) -> Int? {
 pub spec fn is_record(record: [u8], edits: List<Edit>) -> Bool {
   whole_size(record) == record.size
     and edits.size <= Size.max_items()
-    and bytes.spells(record[header_size..], edits)
+    and bytes.spells(record[header_size..record.size - 1], edits)
 }
 
 pub spec fn bytes_of(records: [Record]) -> [u8] { records.flat_map(record => record.bytes) }
@@ -115,7 +121,7 @@ fn encode(edits: List<Edit>) -> List<u8> {
   claim is_record(result, edits)
 
   body = bytes.encode(edits)
-  sized = concat([u32(body.size).le_bytes(), body])
+  sized = concat([u32(body.size).le_bytes(), body, [end_mark]])
   concat([crc.crc32c(0, sized).le_bytes(), sized])
 }
 
@@ -128,8 +134,8 @@ fn decode(contents: [u8]) -> (List<Edit>, Size)? {
     }
   }
 
-  size = header_size + Int(try contents.le32(4))
+  size = header_size + Int(try contents.le32(4)) + 1
   record = try contents.slice(0, size)
-  if record.le32(0) != crc.crc32c(0, record[4..]) { return none }
-  (try bytes.try_decode<List<Edit>>(record[header_size..]), size)
+  if record[size - 1] != end_mark or record.le32(0) != crc.crc32c(0, record[4..]) { return none }
+  (try bytes.try_decode<List<Edit>>(record[header_size..size - 1]), size)
 }
