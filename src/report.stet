@@ -3,7 +3,7 @@ import ./atlas { Atlas }
 import ./directory { Name }
 import ./itinerary { Stage, is_broken, leg_length, uses_removed_ground }
 import ./markings { Sighting }
-import ./stretch { Point, Span }
+import ./stretch { Point }
 
 pub fn routes(atlas: Atlas) -> Text {
   var out = ""
@@ -49,8 +49,8 @@ fn stage_lines(atlas: Atlas, rows: [Stage]) -> Text {
   var out = ""
   for index, row in rows {
     out.add("  {index + 1}. {segment_line(atlas, row)}\n")
-    for seen in row.segment.breaks { out.add("       BREAK {sighting_line(atlas, row, seen)}\n") }
-    for seen in row.segment.notes { out.add("       note {sighting_line(atlas, row, seen)}\n") }
+    out.add(sighting_lines(atlas, row, "BREAK", row.segment.breaks))
+    out.add(sighting_lines(atlas, row, "note", row.segment.notes))
   }
 
   out
@@ -64,19 +64,19 @@ fn segment_line(atlas: Atlas, row: Stage) -> Text {
   "{from} -> {to}, {row.segment.metres} m {way} on {atlas.trails.label(row.path)} {span}"
 }
 
-// Gives the place twice: as a walker would measure it from the last junction, and by its points.
-fn sighting_line(atlas: Atlas, row: Stage, seen: Sighting) -> Text {
-  survey = atlas.trails.at(row.path).path.survey
-  start = row.segment.span.from
-  near = if seen.span.from == start {
-    0
-  } else {
-    survey.length(Span { from: start, to: seen.span.from })
+// Gives each place twice: as a walker would measure it from the last junction, and by its points.
+fn sighting_lines(atlas: Atlas, row: Stage, kind: Str, sightings: [Sighting]) -> Text {
+  if sightings.is_empty() { return "" }
+  ends = sightings.flat_map(seen => [seen.span.from, seen.span.to])
+  distances = atlas.trails.at(row.path).path.survey.distances(row.segment.span, ends)
+  junction = junction_label(atlas, row.path, row.segment.span.from)
+  var out = ""
+  for seen in sightings {
+    place = "{distances[seen.span.from]} to {distances[seen.span.to]} m after {junction}"
+    out.add("       {kind} {place}, at {seen.span}: {seen.text} ({seen.stamp.author})\n")
   }
 
-  far = near + survey.length(seen.span)
-  junction = junction_label(atlas, row.path, start)
-  "{near} to {far} m after {junction}, at {seen.span}: {seen.text} ({seen.stamp.author})"
+  out
 }
 
 fn junction_label(atlas: Atlas, path: Name, point: Point) -> Text {

@@ -102,6 +102,10 @@ fn metres_before(patch: Patch<Drawing>, point: Point) -> Int {
   patch.value.distance_to(min(point, high)) - patch.value.distance_to(low)
 }
 
+fn metres_on(patch: Patch<Drawing>, stretch: Stretch) -> Int {
+  metres_before(patch, stretch.high) - metres_before(patch, stretch.low)
+}
+
 // How far `point` is from the path's point 0.
 spec fn Survey.position(self, point: Point) -> Int {
   @drawings.patches.sum(patch => metres_before(patch, point))
@@ -112,12 +116,6 @@ pub spec fn Survey.exact_length(self, span: Span) -> Int {
   if span.is_rising() { climb } else { -climb }
 }
 
-fn Survey.distance_to(self, point: Point) -> Int {
-  claim result == @position(point)
-
-  @drawings.patches.sum(patch => metres_before(patch, point))
-}
-
 // Every length is a difference of two distances, and is never rounded by itself. That's why the
 // lengths of a span's pieces add up to its own, wherever it's cut.
 pub fn Survey.length(self, span: Span) -> Int {
@@ -125,7 +123,20 @@ pub fn Survey.length(self, span: Span) -> Int {
   claim result >= 0
 
   stretch = span.stretch()
-  @distance_to(stretch.high) - @distance_to(stretch.low)
+  @drawings.over(stretch).sum(patch => metres_on(patch, stretch))
+}
+
+// How far each of the points is from the start of `span`, which they have to be on. The span is
+// measured just once, however many there are.
+pub fn Survey.distances(self, span: Span, points: [Point]) -> Map<Point, Int> {
+  var distances = Map<Point, Int>(), here = span.from, walked = 0
+  for point in points.sorted_by(point => (point - span.from).abs()) {
+    if point != here { walked += @length(Span { from: here, to: point }) }
+    here = point
+    distances[point] = walked
+  }
+
+  distances
 }
 
 pub proof fn lengths_add_up(survey: Survey, pieces: [Span], whole: Span) {

@@ -26,6 +26,16 @@ test "where redraws overlap the later one wins, and the earlier keeps the rest" 
   expect survey.between(400, 600) == 400
 }
 
+test "points are measured from the start of a span, whichever way it goes" {
+  var survey = Survey(stamp(1), drawing(0, 1000, 1000))
+  survey.redraw(stamp(2), drawing(200, 400, 600))
+  points: List<Point> = [500, 100, 300, 500]
+  up = survey.distances(Span { from: 100, to: 500 }, points)
+  down = survey.distances(Span { from: 600, to: 0 }, points)
+  expect points.map(point => up[point]) == [800, 0, 400, 800]
+  expect points.map(point => down[point]) == [100, 900, 500, 100]
+}
+
 test "the longest path can be measured" {
   survey = Survey(stamp(1), drawing(0, max_metres, max_metres))
   expect survey.between(max_metres, 0) == max_metres
