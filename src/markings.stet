@@ -1,11 +1,17 @@
 // Words that are attached to stretches of one path: its notes, or its removals and their reasons.
+import ./locator { Locator }
 import ./stamp { Stamp }
 import ./stretch { Point, Span, Stretch }
 
 // What's left of one edit's stretch, after any parts of it were erased.
 data Marking { text: Text, stretches: List<Stretch> }
 
-pub type Markings { by_stamp: Map<Stamp, Marking> = Map() }
+pub type Markings { by_stamp: Map<Stamp, Marking> = Map(), locator: Locator = Locator() }
+  claim every stamp, marking in @by_stamp {
+    every ground: Point {
+      if marking.stretches.any(part => part.covers(ground)) { @locator.lists(stamp, ground) }
+    }
+  }
 
 // A marking as a walker meets it, cut down to the part that they walk.
 pub data Sighting { span: Span, stamp: Stamp, text: Text }
@@ -39,6 +45,7 @@ pub fn Markings.add(edit self, stamp: Stamp, stretch: Stretch, text: Str) {
   claim every other: Stamp { @knows(other) == (other == stamp or (old self).knows(other)) }
 
   @by_stamp[stamp] = Marking { text, stretches: [stretch] }
+  @locator.add(stamp, stretch)
 }
 
 // Takes `stretch` out of the markings that are listed, and leaves the others alone.
@@ -102,13 +109,14 @@ pub fn Markings.along(self, span: Span) -> List<Sighting> {
   }
 
   var sightings = List<Sighting>()
-  for stamp, marking in @by_stamp {
+  nearby = @locator.near(span.stretch())
+  for i, stamp in nearby {
     invariant every done: Stamp, ground: Point {
       shows(sightings, done, ground)
-        == (not _rest.has(done) and span.stretch().covers(ground) and @marks(done, ground))
+        == (nearby[..i].has(done) and span.stretch().covers(ground) and @marks(done, ground))
     }
 
-    marking.add_sightings(stamp, span, edit sightings)
+    @by_stamp[stamp].add_sightings(stamp, span, edit sightings)
   }
 
   sightings.sorted_by(

@@ -23,6 +23,8 @@ pub Span is Bytes
 // ground in common.
 pub fn Stretch.covers(self, point: Point) -> Bool { @low <= point < @high }
 
+pub fn Stretch.width(self) -> Offset { @high - @low }
+
 pub fn Stretch.includes(self, part: Stretch) -> Bool { @low <= part.low and part.high <= @high }
 
 pub fn Span.is_rising(self) -> Bool { @from < @to }
