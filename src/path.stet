@@ -259,6 +259,18 @@ fn Path.segment(self, span: Span) -> Segment {
   }
 }
 
+// The splits that the span passes.
+fn Path.splits_on(self, span: Span) -> [Point] {
+  claim result.is_sorted()
+  claim every point: Point {
+    result.has(point) == (@splits.has(point) and span.passes(point))
+  }
+
+  Stretch { low, high } = span.stretch()
+  below = @splits[..@splits.partition_point(split => split < high)]
+  below[below.partition_point(split => split <= low)..]
+}
+
 // Translates a span into the segments that someone who walks it now would follow.
 pub fn Path.walk(self, span: Span) -> List<Segment> {
   claim is_walk_of(result.map(segment => segment.span), span)
@@ -284,7 +296,7 @@ pub fn Path.walk(self, span: Span) -> List<Segment> {
   claim every segment in result { @is_marked_rightly(segment) }
   claim result.any(segment => not segment.breaks.is_empty()) == @has_removal_on(span)
 
-  pieces = span.cut(@splits)
+  pieces = span.cut(@splits_on(span))
   proof lengths_add_up(@survey, pieces, span)
   var segments = List<Segment>()
   for i, piece in pieces {
