@@ -55,7 +55,7 @@ pub fn Layer.new<T>(take base: Patch<T>) -> Layer<T> {
 }
 
 // The patches that have ground in common with `stretch`, as a range of positions.
-fn Layer.positions(self, stretch: Stretch) -> (Int, Int) {
+pub fn Layer.positions(self, stretch: Stretch) -> (Int, Int) {
   claim 0 <= result.0 <= result.1 <= @patches.size
   claim every i, patch in @patches {
     (i < result.0) == (patch.stretch.high <= stretch.low)

@@ -57,7 +57,16 @@ pub fn Locator.near(self, stretch: Stretch) -> List<Stamp> {
   }
 
   var stamps = List<Stamp>()
-  for _, shelf in @shelves { stamps.append(shelf.near(stretch)) }
+  for _, shelf in @shelves {
+    invariant every size, done in @shelves {
+      _rest.has(size) or every stamp: Stamp, ground: Point {
+        if stretch.covers(ground) and done.lists(stamp, ground) { stamps.has(stamp) }
+      }
+    }
+
+    stamps.append(shelf.near(stretch))
+  }
+
   stamps
 }
 

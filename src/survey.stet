@@ -123,6 +123,8 @@ pub fn Survey.length(self, span: Span) -> Int {
   claim result >= 0
 
   stretch = span.stretch()
+  spec overlapping = @drawings.positions(stretch)
+  proof only_overlaps_count(@drawings.patches, overlapping.0, overlapping.1, stretch)
   @drawings.over(stretch).sum(patch => metres_on(patch, stretch))
 }
 

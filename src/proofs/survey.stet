@@ -12,6 +12,23 @@ proof fn climbs_add_up(survey: Survey, pieces: [Span], is_rising: Bool) {
   if pieces.size > 1 { climbs_add_up(survey, pieces[..pieces.size - 1], is_rising) }
 }
 
+// The patches outside `first..end` add nothing to the length of a stretch that they aren't on.
+proof fn only_overlaps_count(row: [Patch<Drawing>], first: Int, end: Int, stretch: Stretch) {
+  require 0 <= first <= end <= row.size
+  require every i, patch in row {
+    first <= i < end or patch.stretch.high <= stretch.low or stretch.high <= patch.stretch.low
+  }
+
+  claim row[first..end].sum(patch => metres_on(patch, stretch))
+    == row.sum(patch => metres_before(patch, stretch.high))
+      - row.sum(patch => metres_before(patch, stretch.low))
+
+  if row.size > 0 {
+    last = row.size - 1
+    only_overlaps_count(row[..last], min(first, last), min(end, last), stretch)
+  }
+}
+
 // What the thousandth above `ground` adds to the distance.
 spec fn Drawing.step(self, ground: Point) -> Int {
   if ground < max_metres { @distance_to(ground + 0.001) - @distance_to(ground) } else { 0 }
