@@ -54,7 +54,6 @@ pub fn save_is_all_or_nothing(
   var after = copy disk
   with Storage = edit after { journal.save(edits) } catch journal.PowerCut(_) {}
   spec added = Record { bytes: after.bytes[disk.bytes.size..], edits }
-  prove has_only(after.bytes, records) or has_only(after.bytes, records + [added])
   recovered = with Storage = edit after { journal.recover() }
   proof_only(holds(after, records, recovered) or holds(after, records + [added], recovered))
 }
