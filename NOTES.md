@@ -9,6 +9,14 @@
 - **Which of two clashing edits wins?** The spec says so only for splits. A removal beats a
   restoration by someone who hadn't heard of it, since that's the safer mistake. For redraws and
   reversals the later one wins, just where they overlap.
+- **Should a route be able to pass a ring's first junction without naming it?** Today it can't. On a
+  ring drawn from `dock`, with `beach` at 100 and `hut` at 500, `hut ring beach` goes down from 500
+  to 100, and `beach ring beach` is refused. The way round by the dock is `hut ring dock ring beach`.
+  The alternative is for `ring` always to mean upward, and `-ring` downward, through the dock if need
+  be.
+- **Does a long script with many syncs have to be quick with crashes on?** Today every crash rebuilds
+  the device from its whole journal, so such a script takes minutes. The alternatives are a lower
+  default for `--crash`, or to rebuild only after some crashes, which would try recovery less often.
 
 ## Rules that must always hold
 
@@ -46,6 +54,8 @@
 - A device refuses a name that's taken or unknown to it, a point past a path's end, a split at a
   junction, a reversal that doesn't end at junctions, a restoration where nothing is removed, and a
   route whose paths don't join its junctions.
+- Names are compared byte for byte, so `Gate` and `gate` are two junctions, and so are two encodings
+  of `café`. A `draw` makes a new junction for a misspelled one without warning.
 - Nothing can be deleted or renamed, and a route or a note can't be changed once it's made.
 - A device that crashes at random is back within five ticks. If that happens as it saves its hiker's
   edit, the hiker looks and repeats the edit if it's missing, so the script's line still takes effect

@@ -32,7 +32,7 @@ command on each line. A line that begins with `#` is a comment.
 | A hiker's command | What it does, on that hiker's device |
 |-|-|
 | `ann: draw ridge gate summit 1200` | Draws a path of 1200 m between two junctions, and makes either one if it's new |
-| `ann: suggest up gate ridge summit` | Suggests a route: a junction, and then any number of paths, each with the junction where it's left. `-ring` follows a path toward its lower points, which matters only on a ring |
+| `ann: suggest up gate ridge summit` | Suggests a route: a junction, and then any number of paths, each with the junction where it's left. `-ring` follows a path toward its lower points, which is needed only to or from a ring's first junction |
 | `ann: split ridge 400 saddle` | Makes a junction at point 400 |
 | `ann: redraw ridge 100..300 450` | Makes that stretch 450 m long |
 | `ann: reverse ridge 0..400` | Reverses the segments between two junctions, or with no stretch, the whole path |
@@ -51,8 +51,9 @@ command on each line. A line that begins with `#` is a comment.
 The exit code is 0, or 1 if a device refused a line (the script goes on), 2 for a wrong script or
 option, 3 if the faults were so bad that a sync gave up, and 4 if the output couldn't be written.
 
-Ten thousand edits on five devices take about two seconds. Each crash replays that device's whole
-journal, so 50,000 take about a minute, and much less with `--crash 0`.
+Ten thousand edits on five devices take a few seconds, if the script syncs only now and then. Each
+crash replays that device's whole journal, so 50,000 take about a minute, and 10,000 with a `sync`
+after each take about two minutes. With `--crash 0`, those take seconds too.
 
 ## What's proved, and what's tested
 
@@ -101,7 +102,9 @@ devices end up printing the same routes.
 **Only tested:**
 
 - Reading a script, finding what a name means, and which lines are accepted or refused. That
-  includes that a split, redraw, removal or note is made at the place that its hiker asked for.
+  includes that a split, redraw, removal or note is made at the place that its hiker asked for, and
+  that a route takes the paths and directions that its hiker asked for.
+- That every route is printed, and that no break or note is listed twice.
 - Junctions' names, the words of notes and removals, the order of routes, breaks and notes, the
   distances to breaks and notes, all of `paths`, and the printed text after a route's first line.
 - The simulation, a hiker's repeating of an edit that a crash interrupted, and that every edit does
@@ -116,7 +119,7 @@ over names, sync while a device is off, and go on editing in the middle of a syn
 
 | In src/ | |
 |-|-|
-| stretch, layer, survey, markings, path | One path: its points, lengths, splits, directions, removals and notes |
+| stretch, layer, survey, locator, markings, path | One path: its points, lengths, splits, directions, removals and notes |
 | stamp, change, directory, atlas | Edits, and how they merge into a trail network |
 | request, itinerary, report | From a hiker's words to permanent points, and back |
 | device, history, journal | The rules that each device follows to sync and to survive a crash |

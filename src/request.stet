@@ -17,8 +17,8 @@ pub type Request =
   | note(path: Text, stretch: Stretch, text: Text)
   | suggest(route: Text, start: Text, steps: Steps)
 
-// Follows a path as far as a junction. A ring can be followed either way to the same junction, and
-// is followed toward its higher points unless `is_downward`.
+// Follows a path as far as a junction. A ring can be followed either way to or from its first
+// junction, and is then followed toward its higher points unless `is_downward`.
 pub data Step { path: Text, to: Text, is_downward: Bool = false }
 pub type Steps = List<Step> where it.size > 0
 
