@@ -2,21 +2,7 @@
 
 ## Open questions about the spec
 
-- **Does a redrawn path have a shape?** The spec speaks only of lengths and directions, so paths
-  have no coordinates here. To redraw a stretch is to give it a new length.
-- **What is "rejoined"?** It's in the title alone. It's taken to mean that a removed stretch can be
-  restored, which makes its routes whole again. A split can't be undone.
-- **Which of two clashing edits wins?** The spec says so only for splits. A removal beats a
-  restoration by someone who hadn't heard of it, since that's the safer mistake. For redraws and
-  reversals the later one wins, just where they overlap.
-- **Should a route be able to pass a ring's first junction without naming it?** Today it can't. On a
-  ring drawn from `dock`, with `beach` at 100 and `hut` at 500, `hut ring beach` goes down from 500
-  to 100, and `beach ring beach` is refused. The way round by the dock is `hut ring dock ring beach`.
-  The alternative is for `ring` always to mean upward, and `-ring` downward, through the dock if need
-  be.
-- **Does a long script with many syncs have to be quick with crashes on?** Today every crash rebuilds
-  the device from its whole journal, so such a script takes minutes. The alternatives are a lower
-  default for `--crash`, or to rebuild only after some crashes, which would try recovery less often.
+None.
 
 ## Rules that must always hold
 
@@ -27,11 +13,23 @@
 5. Devices that have heard the same edits show the same thing, whatever order those came in.
 6. An edit that my device has accepted is never lost or applied twice, whatever crashes and
    whatever the network does, and it reaches everyone who stays in touch.
+7. A detoured walk has no gap, and reaches each junction that its hiker named, in order. Its detours
+   use no ground that the choosing device knew was removed.
+8. A leg gets the least change that's allowed, and is left broken only if no allowed detours clear it.
+9. Splitting or reversing a path never changes which ground a detour takes, or which way it's walked.
 
 ## Other rules that a user would notice
 
 - "Later" means later by a Lamport clock, so an edit beats all that its hiker had heard of. A tie
   goes to the device whose name sorts last.
+- A removal beats a restoration by someone who hadn't heard of it. Of two redraws or two reversals,
+  the later wins, just where they overlap. Of two reroutes of one route, the later wins whole, even
+  if it needed no detour.
+- Paths have no coordinates, so to redraw a stretch is to give it a new length.
+- To be "rejoined" is to have a removed stretch restored. A split can't be undone.
+- A route can't pass a ring's first junction without naming it, though a detour can. On a ring drawn
+  from `dock`, with `beach` at 100 and `hut` at 500, `hut ring beach` goes down from 500 to 100, and
+  `beach ring beach` is refused. The way round by the dock is `hut ring dock ring beach`.
 - A path or a redrawn stretch is 1 to 40,000,000 whole metres long. A point may have three decimals,
   so that a short stretch can still be split finely after it's redrawn as a long one.
 - A stretch's ends may come in either order. One with three dots, such as `5...6`, makes the script
@@ -56,8 +54,13 @@
   route whose paths don't join its junctions.
 - Names are compared byte for byte, so `Gate` and `gate` are two junctions, and so are two encodings
   of `café`. A `draw` makes a new junction for a misspelled one without warning.
-- Nothing can be deleted or renamed, and a route or a note can't be changed once it's made.
+- Nothing can be deleted or renamed, and a note can't be changed. Only a reroute moves a route.
+- Detours are measured in the whole metres that are printed, so a segment of 0 m adds no change.
+- Two detours of one leg may share junctions and segments, since the rule against passing a junction
+  twice is for each by itself.
+- A detour can't go from the start of a whole ring to its end, since those are one junction.
 - A device that crashes at random is back within five ticks. If that happens as it saves its hiker's
   edit, the hiker looks and repeats the edit if it's missing, so the script's line still takes effect
   once.
+- Every crash rebuilds the device from its whole journal, even if that makes a long script slow.
 - A sync gives up when no device has learned anything for 10,000 ticks.
