@@ -247,6 +247,8 @@ pub spec fn Path.has_removal_on(self, span: Span) -> Bool {
   }
 }
 
+pub fn Path.is_open(self, span: Span) -> Bool { @removals.along(span).is_empty() }
+
 fn Path.segment(self, span: Span) -> Segment {
   claim result.span == span and result.metres == @survey.exact_length(span)
   claim @is_marked_rightly(result)
