@@ -11,7 +11,8 @@ pub data Place { path: Name, point: Point }
 // Where a new path starts or ends.
 pub type End = new_junction(word: Text) | junction(Place)
 
-pub data Leg { path: Name, span: Span }
+// A walk along one path, between two junctions. Detours cut a suggested leg into several of these.
+pub data Leg { path: Name, span: Span, is_detour: Bool = false }
 
 pub type Change =
   | draw(word: Text, metres: Metres, start: End, end: End)
