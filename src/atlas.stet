@@ -168,7 +168,9 @@ pub fn Atlas.apply(edit self, stamp: Stamp, change: Change) {
   @applied = proof_only(@applied + [new])
 }
 
-fn Atlas.can_follow(self, legs: [Leg]) -> Bool {
+pub fn Atlas.is_open(self, leg: Leg) -> Bool { @trails.at(leg.path).path.is_open(leg.span) }
+
+pub fn Atlas.can_follow(self, legs: [Leg]) -> Bool {
   claim result == legs_meet(@trails, legs)
 
   for i, leg in legs {

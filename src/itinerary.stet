@@ -7,17 +7,21 @@ import ./directory { Name }
 import ./path { Path, Segment }
 import ./stretch { Point, Span, is_walk_of }
 
-pub data Stage { path: Name, segment: Segment, is_forward: Bool }
+pub data Stage { path: Name, segment: Segment, is_forward: Bool, is_detour: Bool = false }
 
-pub fn Stage.leg(self) -> Leg { Leg { path: @path, span: @segment.span } }
+pub fn Stage.leg(self) -> Leg {
+  Leg { path: @path, span: @segment.span, is_detour: @is_detour }
+}
 
-// Whether `pieces` are `legs` cut smaller: the same ground, in the same order and direction.
+// Whether `pieces` are `legs` cut smaller: the same ground, in the same order and direction, and
+// with the same parts marked as detours.
 pub spec fn are_pieces_of(pieces: [Leg], legs: [Leg]) -> Bool {
   piece = pieces.last() else return legs.is_empty()
   leg = legs.last() else return false
   (earlier_pieces, earlier_legs) = (pieces[..pieces.size - 1], legs[..legs.size - 1])
   if piece == leg { return are_pieces_of(earlier_pieces, earlier_legs) }
   piece.path == leg.path
+    and piece.is_detour == leg.is_detour
     and piece.span.to == leg.span.to
     and leg.span.passes(piece.span.from)
     and are_pieces_of(
@@ -61,8 +65,17 @@ pub fn of_route(atlas: Atlas, name: Name) -> List<Stage> {
   claim legs_meet(atlas.trails, result.map(stage => stage.leg()))
   claim every stage in result { is_true_to(atlas, stage) }
 
-  legs = atlas.routes.at(name)
-  prove legs_meet(atlas.trails, legs)
+  of_legs(atlas, atlas.routes.at(name))
+}
+
+pub fn of_legs(atlas: Atlas, legs: [Leg]) -> List<Stage> {
+  proved require legs_meet(atlas.trails, legs)
+  claim are_pieces_of(result.map(stage => stage.leg()), legs)
+    and result.sum(stage => stage.segment.metres) == legs.sum(leg => leg_length(atlas, leg))
+    and is_broken(result) == any leg in legs { uses_removed_ground(atlas, leg) }
+  claim legs_meet(atlas.trails, result.map(stage => stage.leg()))
+  claim every stage in result { is_true_to(atlas, stage) }
+
   var stages = List<Stage>()
   for i, leg in legs {
     invariant are_pieces_of(stages.map(stage => stage.leg()), legs[..i])
@@ -90,14 +103,18 @@ pub fn of_route(atlas: Atlas, name: Name) -> List<Stage> {
 
 fn of_leg(atlas: Atlas, leg: Leg) -> List<Stage> {
   proved require is_on_network(atlas.trails, leg)
-  claim every stage in result { stage.path == leg.path and is_true_to(atlas, stage) }
+  claim every stage in result {
+    stage.path == leg.path and stage.is_detour == leg.is_detour and is_true_to(atlas, stage)
+  }
+
   claim is_walk_of(result.map(stage => stage.segment.span), leg.span)
   claim legs_meet(atlas.trails, result.map(stage => stage.leg()))
   claim result.sum(stage => stage.segment.metres) == leg_length(atlas, leg)
   claim is_broken(result) == uses_removed_ground(atlas, leg)
 
   path = atlas.trails.at(leg.path).path
-  path.walk(leg.span).map(segment => stage(leg.path, path, segment))
+  path.walk(leg.span)
+    .map(segment => Stage { ..stage(leg.path, path, segment), is_detour: leg.is_detour })
 }
 
 // All of a path's segments, each in the direction that it runs.

@@ -2,7 +2,7 @@
 import io
 import ./network { Faults }
 import ./report
-import ./request { Refusal }
+import ./request { Refusal, route_called }
 import ./script { Line, Script }
 import ./simulation { Simulation, Stalled, patience_ticks }
 
@@ -35,14 +35,14 @@ fn perform(edit simulation: Simulation, line: Line) {
     :request(device, request) => simulation.record(device, request)
     :show(index, view) => {
       device = simulation.device(index)
-      listing = match view {
-        :routes => report.routes(device.atlas)
-        :paths => report.paths(device.atlas)
+      (word, listing) = match view {
+        :routes => ("routes", report.routes(device.atlas))
+        :paths => ("paths", report.paths(device.atlas))
+        :detour(route) =>
+          ("detour", report.detoured_route(device.atlas, route_called(device.atlas, route)))
       }
 
-      io.write_stdout(
-        "-- {view.name} on {device.name}'s device, at line {line.number}\n{listing}\n"
-      )
+      io.write_stdout("-- {word} on {device.name}'s device, at line {line.number}\n{listing}\n")
     }
     :run(ticks) => for _ in 0..ticks { simulation.tick() }
     :sync => simulation.sync()

@@ -1,5 +1,6 @@
 // Prints routes and paths as ordered segments.
 import ./atlas { Atlas }
+import ./detour
 import ./directory { Name }
 import ./itinerary { Stage, is_broken, leg_length, uses_removed_ground }
 import ./markings { Sighting }
@@ -25,8 +26,16 @@ fn route(atlas: Atlas, name: Name) -> Text {
     result.starts_with("route {atlas.routes.label(name)} by {name.author}: {metres} m, {state}\n")
   }
 
-  title = "route {atlas.routes.label(name)} by {name.author}"
-  listing(atlas, title, itinerary.of_route(atlas, name))
+  listing(atlas, route_title(atlas, name), itinerary.of_route(atlas, name))
+}
+
+// The best way to walk a route now.
+pub fn detoured_route(atlas: Atlas, name: Name) -> Text {
+  listing(atlas, route_title(atlas, name), itinerary.of_legs(atlas, detour.walk(atlas, name)))
+}
+
+fn route_title(atlas: Atlas, name: Name) -> Text {
+  "route {atlas.routes.label(name)} by {name.author}"
 }
 
 pub fn paths(atlas: Atlas) -> Text {
@@ -61,7 +70,8 @@ fn segment_line(atlas: Atlas, row: Stage) -> Text {
   from = junction_label(atlas, row.path, span.from)
   to = junction_label(atlas, row.path, span.to)
   way = if row.is_forward { "forward" } else { "backward" }
-  "{from} -> {to}, {row.segment.metres} m {way} on {atlas.trails.label(row.path)} {span}"
+  mark = if row.is_detour { " (detour)" } else { "" }
+  "{from} -> {to}, {row.segment.metres} m {way} on {atlas.trails.label(row.path)} {span}{mark}"
 }
 
 // Gives each place twice: as a walker would measure it from the last junction, and by its points.

@@ -91,6 +91,8 @@ pub fn Request.to_change(self, atlas: Atlas, author: Str) -> Change {
   }
 }
 
+pub fn route_called(atlas: Atlas, label: Str) -> Name { find(atlas.routes, "route", label) }
+
 fn find<T>(directory: Directory<T>, kind: Str, label: Str) -> Name {
   [name] = directory.matches(label) else fail unclear(directory, kind, label)
   name

@@ -17,7 +17,7 @@ pub type Command =
   | crash(device: Int)
   | restart(device: Int)
 
-pub type View = routes | paths
+pub type View = routes | paths | detour(route: Text)
 
 pub data ScriptError { line: Int, reason: Text }
 
@@ -84,8 +84,12 @@ fn device_names(words: [Str]) -> List<Text> {
 fn Script.command(self, words: [Str]) -> Command {
   if words[0].strip_suffix(":") is some(name) {
     device = @device(name)
-    if words is [_, word] and View.from_name(word) is some(view) { return :show(device, view) }
-    return :request(device, request(words[1..]))
+    return match words[1..] {
+      ["routes"] => :show(device, :routes)
+      ["paths"] => :show(device, :paths)
+      ["detour", route] => :show(device, :detour(route))
+      else => :request(device, request(words[1..]))
+    }
   }
 
   match words {
@@ -189,6 +193,7 @@ const hiker_forms: List<Text> = [
   "suggest ROUTE JUNCTION PATH JUNCTION [PATH JUNCTION]...",
   "routes",
   "paths",
+  "detour ROUTE",
 ]
 
 // Shows the form of the command that was meant, or else lists the commands.

@@ -4,7 +4,7 @@ part of itinerary
 proof fn joined_pieces(pieces: [Leg], legs: [Leg], more: [Leg], leg: Leg) {
   require are_pieces_of(pieces, legs)
   require is_walk_of(more.map(piece => piece.span), leg.span)
-    and every piece in more { piece.path == leg.path }
+    and every piece in more { piece.path == leg.path and piece.is_detour == leg.is_detour }
   claim are_pieces_of(pieces + more, legs + [leg])
   decreases more.size
 
