@@ -81,9 +81,7 @@ fn refused_lines(stderr: Str) -> List<Int> {
   })
 }
 
-test "every device prints what the model does, through all the faults" (seed: Int) with scenarios {
-  set_time_limit(120s)
-  outing = Outing(seed, 120)
+fn expect_as_modelled(outing: Outing, seed: Int) {
   with_tool(() => {
     result = run_command(
       "--seed={seed} --loss 30 --repeat 30 --delay {max_delay} --crash 10",
@@ -93,4 +91,15 @@ test "every device prints what the model does, through all the faults" (seed: In
     expect refused_lines(result.stderr) == outing.refused
     expect result.stdout == outing.output()
   })
+}
+
+test "every device prints what the model does, through all the faults" (seed: Int) with scenarios {
+  set_time_limit(120s)
+  expect_as_modelled(Outing(seed, 120), seed)
+}
+
+test "in a tangle of paths, every detour is the one that the model chooses" (seed: Int)
+    with scenarios {
+  set_time_limit(120s)
+  expect_as_modelled(Outing.in_tangle(seed), seed)
 }

@@ -6,7 +6,7 @@ pub type Hiker = ann | bo | cy
 // A path is known by the id of the deed that drew it. Points are counted in thousandths.
 pub data Spot { path: Int, point: Int }
 pub data Ground { path: Int, low: Int, high: Int }
-pub data Way { path: Int, from: Int, to: Int }
+pub data Way { path: Int, from: Int, to: Int, is_detour: Bool = false }
 
 pub type Verb = redraw(metres: Int) | reverse | remove | restore | note
 
@@ -143,10 +143,17 @@ fn View.walk(self, edit listing: Listing, way: Way) {
   for at in if way.from < way.to { rising } else { rising.reversed() } {
     marks.push(at)
     if marks.size > 1 and @junction_at(way.path, at) is not none {
-      @add_segment(edit listing, way.path, marks)
+      @add_segment(edit listing, way.path, marks, way.is_detour)
       marks = [at]
     }
   }
+}
+
+// The way's length, and whether it's broken.
+pub fn View.measure(self, way: Way) -> (Int, Bool) {
+  var listing = Listing {}
+  @walk(edit listing, way)
+  (listing.metres, listing.is_broken)
 }
 
 fn View.junction_label(self, path: Int, point: Int) -> Text {
@@ -155,14 +162,15 @@ fn View.junction_label(self, path: Int, point: Int) -> Text {
 
 fn span_text(from: Int, to: Int) -> Text { "{point_text(from)}..{point_text(to)}" }
 
-fn View.add_segment(self, edit listing: Listing, path: Int, marks: [Int]) {
+fn View.add_segment(self, edit listing: Listing, path: Int, marks: [Int], is_detour: Bool) {
   cells = List.filled_by(marks.size - 1, i => min(marks[i], marks[i + 1]))
   lengths = List.filled_by(cells.size, i => @metres(path, cells[i], max(marks[i], marks[i + 1])))
   (from, to) = (marks[0], marks[cells.size])
   (start, end) = (@junction_label(path, from), @junction_label(path, to))
   expect cells.all(cell => @runs_upward(path, cell) == @runs_upward(path, cells[0]))
   way = if @runs_upward(path, cells[0]) == (from < to) { "forward" } else { "backward" }
-  ground = "{@labels(:path(path))[0]} {span_text(from, to)}"
+  ground =
+    "{@labels(:path(path))[0]} {span_text(from, to)}{if is_detour { " (detour)" } else { "" }}"
   listing.segments += 1
   listing.metres += lengths.sum()
   listing.lines.push("  {listing.segments}. {start} -> {end}, {lengths.sum()} m {way} on {ground}")
@@ -198,16 +206,20 @@ fn View.ways(self, thing: Thing) -> List<Way> {
   })
 }
 
+pub fn View.title(self, naming: Naming) -> Text {
+  "{naming.thing.kind().name} {@label(naming)} by {naming.hiker.name}"
+}
+
+pub fn View.entry(self, title: Str, ways: [Way]) -> Text {
+  var listing = Listing {}
+  for way in ways { @walk(edit listing, way) }
+  state = if listing.is_broken { "BROKEN" } else { "continuous" }
+  "{title}: {listing.metres} m, {state}\n{listing.lines.join("\n")}\n"
+}
+
 // What `routes` or `paths` prints.
 pub fn View.listing(self, kind: Kind) -> Text {
   var text = ""
-  for naming in @namings(kind) {
-    var listing = Listing {}
-    for way in @ways(naming.thing) { @walk(edit listing, way) }
-    state = if listing.is_broken { "BROKEN" } else { "continuous" }
-    title = "{kind.name} {@label(naming)} by {naming.hiker.name}"
-    text.add("{title}: {listing.metres} m, {state}\n{listing.lines.join("\n")}\n")
-  }
-
+  for naming in @namings(kind) { text.add(@entry(@title(naming), @ways(naming.thing))) }
   if text.is_empty() { "no {kind.name}s\n" } else { text }
 }

@@ -1,7 +1,8 @@
 // Makes up a script in which three hikers draw and edit a network, and what it should print.
 import random { Rng }
+import ./bypass
 import ./model { Deed, Hiker, Kind, Thing, Verb, View }
-import ./wish { Turn, Wish }
+import ./wish { Turn, Wish, called }
 
 const max_metres = 40_000_000  // A script with a higher point or length is malformed.
 
@@ -9,6 +10,7 @@ pub const max_delay = 8  // The most ticks that a message may take when the scri
 
 pub type Outing {
   rng: Rng,
+  whim: Rng,  // Chooses who looks for a way round which route.
   lines: List<Text> = ["devices ann bo cy"],
   printed: Text = "",
   pub readonly refused: List<Int> = [],           // The numbers of the lines.
@@ -18,7 +20,7 @@ pub type Outing {
 
 // Everyone starts with a loop round two paths, so that there's ground for their edits to clash on.
 pub fn Outing.new(seed: Int, steps: Int) -> Outing {
-  var outing = Outing { rng: random.new(seed) }
+  var outing = Outing { rng: random.new(seed), whim: random.stream(seed, 1) }
   outing.attempt(:ann, :draw("east", "gate", "summit", 6))
   outing.attempt(:ann, :draw("west", "gate", "summit", 6))
   outing.attempt(:ann, :suggest("loop", "gate", [
@@ -27,8 +29,33 @@ pub fn Outing.new(seed: Int, steps: Int) -> Outing {
   ]))
   outing.sync_without(:bo)
   outing.sync_without(:cy)
-  for _ in 0..steps { outing.step() }
+  for _ in 0..steps {
+    outing.step()
+    if outing.whim.chance(0.1) { outing.look_for_detour(Hiker.all[outing.whim.below(3)]) }
+  }
+
   outing
+}
+
+// One hiker makes a tangle of very short paths, where detours are many and often tie. Then everyone
+// looks for detours as they go on editing it.
+pub fn Outing.in_tangle(seed: Int) -> Outing {
+  var outing = Outing(seed, 0)
+  for _ in 0..30 { outing.entangle(:ann) }
+  outing.sync_without(:bo)
+  outing.sync_without(:cy)
+  for _ in 0..20 {
+    hiker = Hiker.all[outing.rng.below(3)]
+    if outing.rng.chance(0.3) { outing.entangle(hiker) } else { outing.step() }
+    outing.look_for_detour(hiker)
+  }
+
+  outing
+}
+
+fn Outing.entangle(edit self, hiker: Hiker) {
+  wish = tangling_wish(edit @rng, @view(hiker), @deeds.size)
+  @attempt(hiker, wish)
 }
 
 pub fn Outing.script(self) -> Text { @lines.join("\n") }
@@ -100,6 +127,16 @@ fn Outing.look(edit self, hiker: Hiker, kind: Kind) {
   @printed.add("{heading}\n{@view(hiker).listing(kind)}\n")
 }
 
+fn Outing.look_for_detour(edit self, hiker: Hiker) {
+  view = @view(hiker)
+  label = any_route_label(edit @whim, view)
+  @lines.push("{hiker.name}: detour {label}")
+  route = called(view, :route, label) else return @refused.push(@lines.size)
+  naming = view.namings(:route).first_where(known => known.thing == route) else panic("it's known")
+  heading = "-- detour on {hiker.name}'s device, at line {@lines.size}"
+  @printed.add("{heading}\n{view.entry(view.title(naming), bypass.best_ways(view, route))}\n")
+}
+
 fn Outing.attempt(edit self, hiker: Hiker, wish: Wish) {
   view = @view(hiker)
   id = @deeds.size
@@ -124,6 +161,11 @@ fn any_label(edit rng: Rng, view: View, thing: Thing) -> Text {
     2 => "{word}@{pick(edit rng, Hiker.all).name}"
     else => label
   }
+}
+
+fn any_route_label(edit rng: Rng, view: View) -> Text {
+  route = pick(edit rng, view.namings(:route)).thing
+  any_label(edit rng, view, route)
 }
 
 // It's sometimes one that another hiker may choose too, or has given to another kind of thing.
@@ -184,6 +226,24 @@ fn any_wish(edit rng: Rng, view: View, id: Int) -> Wish {
   }
 }
 
+// Half of these are on one of the first three paths, so that some legs pass many junctions. A point
+// is a whole or half metre, so some segments have 0 m.
+fn tangling_wish(edit rng: Rng, view: View, id: Int) -> Wish {
+  paths = paths_in(view)
+  path = pick(edit rng, if rng.chance(0.5) { paths.first_items(3) } else { paths[..] })
+  label = view.labels(:path(path))[0]
+  point = rng.below(view.last_point(path) / 500) * 500
+  ends = List.filled_by(2, _ => pick(edit rng, view.namings(:junction)).in_full())
+  word = "{pick(edit rng, ["a", "m", "z"])}{id}"
+  match rng.below(12) {
+    _ if paths.size == 2 => :draw(word, "gate", "gate", 6)
+    0..=3 => :draw(word, ends[0], ends[1], 1 + rng.below(3))
+    4..=8 => :split(label, point, "j{id}")
+    9 => any_route(edit rng, view, path, word)
+    else => :mark(:remove, label, point, point + 1)
+  }
+}
+
 // Each end is new or is one of the junctions on `path`. Some are rings.
 fn any_drawing(edit rng: Rng, view: View, path: Int, id: Int) -> Wish {
   ends = ["a{id}", "b{id}"].map(word => if rng.chance(0.3) {
@@ -230,7 +290,9 @@ test "outings meet the rare cases that they're meant to" {
 
   refused =
     outings.flat_map(outing => outing.refused.map(line => outing.lines[line - 1])).join("\n")
-  for verb in ["draw", "split", "redraw", "reverse", "remove", "restore", "note", "suggest"] {
+  for verb in [
+    "draw", "split", "redraw", "reverse", "remove", "restore", "note", "suggest", "detour",
+  ] {
     expect refused.contains(": {verb} ")
   }
 
@@ -239,4 +301,13 @@ test "outings meet the rare cases that they're meant to" {
   expect deeds.count(deed => deed.act is :mark(:restore, _)) > outings.size
   expect deeds.any(deed => deed.act is :draw(_, start, end) and start == end)
   expect deeds.any(deed => deed.act is :draw(_, start, _) and start.point % 1000 != 0)
+}
+
+test "tangles meet the rare cases that they're meant to" {
+  output = List.filled_by(20, seed => Outing.in_tangle(seed).output()).join("")
+  walks = output.split_text("-- ").filter(block => block.starts_with("detour"))
+  mended = walks.filter(walk => walk.contains("(detour)"))
+  expect mended.size > walks.size / 5 and mended.any(walk => walk.contains("BROKEN"))
+  expect mended.any(walk => walk.count("(detour)") > 4)
+  expect output.lines().any(line => line.contains(", 0 m ") and line.ends_with("(detour)"))
 }

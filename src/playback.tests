@@ -1,7 +1,11 @@
 import random
+import ./change { Leg }
+import ./detour
 import ./model { Hiker }
 import ./outing { Outing }
 import ./stamp { Stamp }
+import ./stretch { Offset, Span }
+import ./atlas { Atlas }
 
 const harsh = Faults { loss: 30, repeat: 30, delay: 8, crash: 10 }
 
@@ -48,5 +52,43 @@ test "in the middle of a sync, a device shows just the edits that it has" (seed:
         expect report.paths(device.atlas) == view.listing(:path)
       }
     }
+  }
+}
+
+// The ground that each route's detour would take, with the cuts between its segments left out.
+fn detoured_ground(atlas: Atlas) -> List<List<Leg>> {
+  atlas.routes.names().map(route => {
+    var runs = List<Leg>()
+    for leg in detour.walk(atlas, route) {
+      if edit runs.last() is some(last)
+          and (last.path, last.is_detour, last.span.to) == (leg.path, leg.is_detour, leg.span.from)
+          and last.span.is_rising() == leg.span.is_rising() {
+        last.span = Span { from: last.span.from, to: leg.span.to }
+      } else {
+        runs.push(leg)
+      }
+    }
+
+    runs
+  })
+}
+
+test "splits and reversals don't change which detours are chosen" (seed: Int) {
+  set_time_limit(120s)
+  var rng = random.new(seed), simulation = Simulation(["ann", "bo", "cy"], harsh, seed)
+  for line in script.parse(Outing.in_tangle(seed).script()).lines {
+    if line.command is not :show(_, _) {
+      perform(edit simulation, line) catch Refusal(_) {}
+    }
+  }
+
+  atlas = copy simulation.device(0).atlas
+  before = detoured_ground(atlas)
+  for i, name in atlas.trails.names() {
+    (path, label) = (atlas.trails.at(name).path, atlas.trails.label(name))
+    point = Offset(0.001) * rng.below(path.whole.high.units)
+    if not path.has_junction(point) { simulation.record(0, :split(label, point, "cut{i}")) }
+    if rng.chance(0.5) { simulation.record(0, :reverse(label, none)) }
+    expect detoured_ground(simulation.device(0).atlas) == before
   }
 }

@@ -89,7 +89,7 @@ fn unused(view: View, kind: Kind, word: Str) -> Text? {
   if word.has('@') or not view.meanings(kind, word).is_empty() { none } else { word }
 }
 
-fn called(view: View, kind: Kind, label: Str) -> Thing? {
+pub fn called(view: View, kind: Kind, label: Str) -> Thing? {
   if view.meanings(kind, label) is [thing] { return thing }
   (try view.namings(kind).first_where(naming => naming.in_full() == label)).thing
 }
