@@ -2,8 +2,9 @@
 import ./change { Change, End, Leg, Place }
 import ./directory { Directory, Name }
 import ./history { Edit }
-import ./merge { draws, is_kept, is_merge_of, is_step, path_of, suggests }
+import ./merge { draws, is_kept, is_merge_of, is_step, path_of, reroutes, suggests }
 import ./path { Path }
+import ./route { Route }
 import ./stamp { Stamp }
 import ./stretch { Point }
 
@@ -13,7 +14,7 @@ pub data Trail { path: Path, start: Place, end: Place }
 pub type Atlas {
   pub readonly trails: Directory<Trail> = Directory(),
   pub readonly junctions: Directory<Place> = Directory(),
-  pub readonly routes: Directory<List<Leg>> = Directory(),
+  pub readonly routes: Directory<Route> = Directory(),
   // Hikers who split a path at the same point have made one junction, which has each one's name.
   junction_names: Map<Place, List<Name>> = Map(),
   pub readonly applied: ProofOnly<List<Edit>> = proof_only([]),
@@ -34,8 +35,14 @@ pub type Atlas {
   }
   claim every made in @applied { is_kept(made, @trails, @routes) }
   claim every name: Name {
-    if @routes.get(name) is some(legs) {
-      any made in @applied { suggests(made, name, legs) }
+    if @routes.get(name) is some(route) {
+      any made in @applied { suggests(made, name, route.suggested) }
+    }
+  }
+  // A route is moved only by a reroute that was made for it.
+  claim every name: Name {
+    if @routes.get(name) is some(route) and route.rerouting is some(latest) {
+      any made in @applied { reroutes(made, name, latest) }
     }
   }
   // No edit is applied twice.
@@ -44,7 +51,9 @@ pub type Atlas {
   }
   // Every route is continuous, whatever has been done to its paths.
   claim every name: Name {
-    if @routes.get(name) is some(legs) { legs_meet(@trails, legs) }
+    if @routes.get(name) is some(route) {
+      legs_meet(@trails, route.suggested) and legs_meet(@trails, route.legs())
+    }
   }
 
 // The junction at a point of a path, if there is one.
@@ -94,15 +103,20 @@ pub fn Atlas.apply(edit self, stamp: Stamp, change: Change) {
   proved require every made in @applied { made.stamp != stamp }
   claim @applied == old @applied + [Edit { stamp, change }]
 
-  // No junction or route is ever moved or lost.
+  // No junction is ever moved or lost.
   claim every path: Name, point: Point {
     if junction_on(old @trails, path, point) is some(place) {
       junction_on(@trails, path, point) == place
     }
   }
 
+  // No route is ever lost, and only its own reroute changes it. Even that keeps what was suggested.
   claim every name: Name {
-    if (old @routes).get(name) is some(legs) { @routes.get(name) == legs }
+    if (old @routes).get(name) is some(was) {
+      @routes.get(name) is some(now)
+        and now.suggested == was.suggested
+        and (now == was or (change is :reroute(moved, _) and moved == name))
+    }
   }
 
   // A split adds its point to its own path, and changes nothing else about any path.
@@ -143,7 +157,11 @@ pub fn Atlas.apply(edit self, stamp: Stamp, change: Change) {
     :note(name, stretch, text) => @trails.at(name).path.add_note(stamp, stretch, text)
     :suggest(word, legs) => {
       if not @can_follow(legs) { panic("a route arrives after its paths and junctions") }
-      @routes.add(Name { word, author: stamp.author }, legs)
+      @routes.add(Name { word, author: stamp.author }, Route { suggested: legs })
+    }
+    :reroute(name, legs) => {
+      if not @can_follow(legs) { panic("a reroute arrives after its paths and junctions") }
+      @routes.at(name).reroute(stamp, legs)
     }
   }
 

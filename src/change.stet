@@ -23,3 +23,4 @@ pub type Change =
   | restore(path: Name, stretch: Stretch, seen: List<Stamp>)
   | note(path: Name, stretch: Stretch, text: Text)
   | suggest(word: Text, legs: List<Leg>)
+  | reroute(route: Name, legs: List<Leg>)

@@ -7,7 +7,7 @@ import ./search
 
 // Starts afresh from the route as it was first suggested, and mends each leg by itself.
 pub fn walk(atlas: Atlas, route: Name) -> List<Leg> {
-  legs = atlas.routes.at(route)
+  legs = atlas.routes.at(route).suggested
   if legs.all(leg => atlas.is_open(leg)) { return legs }
 
   park = Park(atlas)

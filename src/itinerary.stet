@@ -58,14 +58,14 @@ pub spec fn is_true_to(atlas: Atlas, stage: Stage) -> Bool {
 }
 
 pub fn of_route(atlas: Atlas, name: Name) -> List<Stage> {
-  claim atlas.routes.get(name) is some(legs)
-    and are_pieces_of(result.map(stage => stage.leg()), legs)
-    and result.sum(stage => stage.segment.metres) == legs.sum(leg => leg_length(atlas, leg))
-    and is_broken(result) == any leg in legs { uses_removed_ground(atlas, leg) }
+  claim atlas.routes.get(name) is some(route)
+    and are_pieces_of(result.map(stage => stage.leg()), route.legs())
+    and result.sum(stage => stage.segment.metres) == route.legs().sum(leg => leg_length(atlas, leg))
+    and is_broken(result) == any leg in route.legs() { uses_removed_ground(atlas, leg) }
   claim legs_meet(atlas.trails, result.map(stage => stage.leg()))
   claim every stage in result { is_true_to(atlas, stage) }
 
-  of_legs(atlas, atlas.routes.at(name))
+  of_legs(atlas, atlas.routes.at(name).legs())
 }
 
 pub fn of_legs(atlas: Atlas, legs: [Leg]) -> List<Stage> {

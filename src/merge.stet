@@ -8,6 +8,7 @@ import ./directory { Directory, Name }
 import ./history { Edit }
 import ./layer { covered }
 import ./path { Path, direction_in }
+import ./route { Rerouting, Route }
 import ./stamp { Stamp }
 import ./stretch { Offset, Point, Span, Stretch }
 import ./survey { Drawing }
@@ -22,7 +23,7 @@ pub spec fn path_of(made: Edit) -> Name? {
       | :remove(name, _, _)
       | :restore(name, _, _)
       | :note(name, _, _) => name
-    :suggest(_, _) => none
+    :suggest(_, _) | :reroute(_, _) => none
   }
 }
 
@@ -46,15 +47,27 @@ pub spec fn suggests(made: Edit, name: Name, legs: [Leg]) -> Bool {
     and legs == given
 }
 
-// Whether the path or the route that the edit makes, if any, is there as it was made.
-pub spec fn is_kept(made: Edit, trails: Directory<Trail>, routes: Directory<List<Leg>>) -> Bool {
+pub spec fn reroutes(made: Edit, name: Name, rerouting: Rerouting) -> Bool {
+  made.stamp == rerouting.stamp
+    and made.change is :reroute(route, legs)
+    and route == name
+    and legs == rerouting.legs
+}
+
+// Whether the path or the route that the edit makes, if any, is there as it was made. A reroute
+// gives way only to a later one.
+pub spec fn is_kept(made: Edit, trails: Directory<Trail>, routes: Directory<Route>) -> Bool {
   match made.change {
     :draw(word, _, _, _) => {
       name = Name { word, author: made.stamp.author }
       trails.get(name) is some(trail)
         and draws(made, name, trail.path.whole, trail.start, trail.end)
     }
-    :suggest(word, legs) => routes.get(Name { word, author: made.stamp.author }) == legs
+    :suggest(word, legs) => routes.get(Name { word, author: made.stamp.author }) is some(route)
+      and route.suggested == legs
+    :reroute(name, _) => routes.get(name) is some(route)
+      and route.rerouting is some(latest)
+      and not made.stamp > latest.stamp
     else => true
   }
 }

@@ -103,7 +103,7 @@ pub fn split_keeps_every_route(
   after.apply(stamp, :split(place, word))
   were = itinerary.of_route(atlas, route)
   are = itinerary.of_route(after, route)
-  legs = atlas.routes.at(route)
+  legs = atlas.routes.at(route).legs()
   prove every leg in legs {
     itinerary.leg_length(after, leg) == itinerary.leg_length(atlas, leg)
       and itinerary.uses_removed_ground(after, leg) == itinerary.uses_removed_ground(atlas, leg)

@@ -15,7 +15,8 @@ pub fn routes(atlas: Atlas) -> Text {
 fn route(atlas: Atlas, name: Name) -> Text {
   // The first line gives the length of the route's legs, and says BROKEN just if one of them uses
   // removed ground.
-  claim atlas.routes.get(name) is some(legs) and {
+  claim atlas.routes.get(name) is some(found) and {
+    legs = found.legs()
     metres = legs.sum(leg => leg_length(atlas, leg))
     state = if any leg in legs { uses_removed_ground(atlas, leg) } {
       "BROKEN"
@@ -23,10 +24,15 @@ fn route(atlas: Atlas, name: Name) -> Text {
       "continuous"
     }
 
-    result.starts_with("route {atlas.routes.label(name)} by {name.author}: {metres} m, {state}\n")
+    credit = if found.rerouted_by() is some(hiker) { ", rerouted by {hiker}" } else { "" }
+    result.starts_with(
+      "route {atlas.routes.label(name)} by {name.author}{credit}: {metres} m, {state}\n"
+    )
   }
 
-  listing(atlas, route_title(atlas, name), itinerary.of_route(atlas, name))
+  var title = route_title(atlas, name)
+  if atlas.routes.at(name).rerouted_by() is some(hiker) { title.add(", rerouted by {hiker}") }
+  listing(atlas, title, itinerary.of_route(atlas, name))
 }
 
 // The best way to walk a route now.

@@ -2,6 +2,7 @@
 // turns it into a change.
 import ./atlas { Atlas, is_on_network, junction_on, legs_meet }
 import ./change { Change, End, Leg, Place }
+import ./detour
 import ./directory { Directory, Name }
 import ./stamp { Stamp }
 import ./stretch { Point, Span, Stretch, point_text }
@@ -16,6 +17,7 @@ pub type Request =
   | restore(path: Text, stretch: Stretch)
   | note(path: Text, stretch: Stretch, text: Text)
   | suggest(route: Text, start: Text, steps: Steps)
+  | reroute(route: Text)
 
 // Follows a path as far as a junction. A ring can be followed either way to or from its first
 // junction, and is then followed toward its higher points unless `is_downward`.
@@ -88,6 +90,7 @@ pub fn Request.to_change(self, atlas: Atlas, author: Str) -> Change {
     :note(path, stretch, text) => :note(path_reaching(atlas, path, stretch.high), stretch, text)
     :suggest(route, start, steps) =>
       :suggest(unused(atlas.routes, "route", route), legs(atlas, start, steps))
+    :reroute(route) => rerouting(atlas, route)
   }
 }
 
@@ -145,6 +148,17 @@ fn reversal(atlas: Atlas, label: Str, part: Stretch?) -> Change {
   }
 
   :orient(name, path.reversal(stretch))
+}
+
+// The change carries the walk itself, so that other devices don't choose one by what they know.
+fn rerouting(atlas: Atlas, label: Str) -> Change {
+  name = route_called(atlas, label)
+  walk = detour.walk(atlas, name)
+  if not walk.all(piece => atlas.is_open(piece)) {
+    fail refusal("no detours clear all of {label}'s breaks")
+  }
+
+  :reroute(name, walk)
 }
 
 // Each leg starts at the junction where the one before it ends. Junctions are permanent, so the

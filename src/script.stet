@@ -133,6 +133,7 @@ fn request(words: [Str]) -> Request {
     ["note", path, part, _, ..] => :note(path, stretch(part), words[3..].join(" "))
     ["suggest", route, start, _, _, ..] if words.size % 2 == 1 =>
       :suggest(route, start, words[3..].chunks(2).map(pair => step(pair[0], pair[1])))
+    ["reroute", route] => :reroute(route)
     else => fail misuse(words, hiker_forms)
   }
 }
@@ -194,6 +195,7 @@ const hiker_forms: List<Text> = [
   "routes",
   "paths",
   "detour ROUTE",
+  "reroute ROUTE",
 ]
 
 // Shows the form of the command that was meant, or else lists the commands.

@@ -18,6 +18,7 @@ test read_line {
   "bo: restore ridge 2.5..10"            => :request(1, :restore("ridge", gully))
   "bo: note ridge 2.5..10 café #2"       => :request(1, :note("ridge", gully, "café #2"))
   "bo: suggest lap dock -ring dock"      => :request(1, :suggest("lap", "dock", [Step { path: "ring", to: "dock", is_downward: true }]))
+  "bo: reroute loop"                     => :request(1, :reroute("loop"))
   "cy: routes"                           => :show(2, :routes)
   "cy: detour loop@ann"                  => :show(2, :detour("loop@ann"))
   "run 0"                                => :run(0)
@@ -29,11 +30,12 @@ test read_line {
 test complaint {
   "di: routes"                => "no device is called di"
   "split ridge 4 x"           => "expected one of: DEVICE: run sync partition heal crash restart"
-  "bo:"                       => "expected one of: draw split redraw reverse remove restore note suggest routes paths detour"
+  "bo:"                       => "expected one of: draw split redraw reverse remove restore note suggest routes paths detour reroute"
   "bo: split ridge 400"       => "expected: split PATH POINT JUNCTION"
   "bo: suggest r a p b q"     => "expected: suggest ROUTE JUNCTION PATH JUNCTION [PATH JUNCTION]..."
   "bo: detour"                => "expected: detour ROUTE"
   "bo: detour loop now"       => "expected: detour ROUTE"
+  "bo: reroute"               => "expected: reroute ROUTE"
   "bo: draw p a b 0"          => "0 isn't a length: expected whole metres from 1 to 40000000"
   "bo: draw p a b 40000001"   => "40000001 isn't a length: expected whole metres from 1 to 40000000"
   "bo: split p -1 x"          => "-1 isn't a point: expected 0 to 40000000, with at most 3 decimals"

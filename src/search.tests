@@ -4,7 +4,7 @@ import ./sketch { atlas_of }
 // The best walk for the one leg of the route `up`. A star marks each piece of a detour.
 fn best(edits: [Str]) -> Text {
   atlas = atlas_of(edits)
-  leg = atlas.routes.at(Name { word: "up", author: "ann" })[0]
+  leg = atlas.routes.at(Name { word: "up", author: "ann" }).suggested[0]
   pieces = best_walk(atlas, Park(atlas), leg) else return "none"
   pieces
     .map(piece => "{if piece.is_detour { "*" } else { "" }}{piece.path.word} {piece.span}")
