@@ -15,6 +15,7 @@ pub type Act =
   | split(Spot)
   | mark(Verb, Ground)
   | suggest
+  | reroute(route: Thing, ways: List<Way>)
 
 pub type Kind = path | junction | route
 pub type Thing = path(id: Int) | junction(Spot) | route(id: Int, ways: List<Way>)
@@ -220,6 +221,16 @@ pub fn View.entry(self, title: Str, ways: [Way]) -> Text {
 // What `routes` or `paths` prints.
 pub fn View.listing(self, kind: Kind) -> Text {
   var text = ""
-  for naming in @namings(kind) { text.add(@entry(@title(naming), @ways(naming.thing))) }
+  for naming in @namings(kind) {
+    var title = @title(naming), ways = @ways(naming.thing)
+    last_reroute = @latest(deed => deed.act is :reroute(route, _) and route == naming.thing)
+    if last_reroute is some(deed) and deed.act is :reroute(_, chosen) {
+      ways = chosen
+      if ways.any(way => way.is_detour) { title.add(", rerouted by {deed.hiker.name}") }
+    }
+
+    text.add(@entry(title, ways))
+  }
+
   if text.is_empty() { "no {kind.name}s\n" } else { text }
 }

@@ -10,7 +10,7 @@ pub const max_delay = 8  // The most ticks that a message may take when the scri
 
 pub type Outing {
   rng: Rng,
-  whim: Rng,  // Chooses who looks for a way round which route.
+  whim: Rng,  // Chooses the detours and reroutes.
   lines: List<Text> = ["devices ann bo cy"],
   printed: Text = "",
   pub readonly refused: List<Int> = [],           // The numbers of the lines.
@@ -32,13 +32,14 @@ pub fn Outing.new(seed: Int, steps: Int) -> Outing {
   for _ in 0..steps {
     outing.step()
     if outing.whim.chance(0.1) { outing.look_for_detour(Hiker.all[outing.whim.below(3)]) }
+    if outing.whim.chance(0.1) { outing.reroute(Hiker.all[outing.whim.below(3)]) }
   }
 
   outing
 }
 
 // One hiker makes a tangle of very short paths, where detours are many and often tie. Then everyone
-// looks for detours as they go on editing it.
+// looks for detours and reroutes as they go on editing it.
 pub fn Outing.in_tangle(seed: Int) -> Outing {
   var outing = Outing(seed, 0)
   for _ in 0..30 { outing.entangle(:ann) }
@@ -48,6 +49,7 @@ pub fn Outing.in_tangle(seed: Int) -> Outing {
     hiker = Hiker.all[outing.rng.below(3)]
     if outing.rng.chance(0.3) { outing.entangle(hiker) } else { outing.step() }
     outing.look_for_detour(hiker)
+    if outing.whim.chance(0.5) { outing.reroute(hiker) }
   }
 
   outing
@@ -135,6 +137,11 @@ fn Outing.look_for_detour(edit self, hiker: Hiker) {
   naming = view.namings(:route).first_where(known => known.thing == route) else panic("it's known")
   heading = "-- detour on {hiker.name}'s device, at line {@lines.size}"
   @printed.add("{heading}\n{view.entry(view.title(naming), bypass.best_ways(view, route))}\n")
+}
+
+pub fn Outing.reroute(edit self, hiker: Hiker) {
+  label = any_route_label(edit @whim, @view(hiker))
+  @attempt(hiker, :reroute(label))
 }
 
 fn Outing.attempt(edit self, hiker: Hiker, wish: Wish) {
@@ -292,6 +299,7 @@ test "outings meet the rare cases that they're meant to" {
     outings.flat_map(outing => outing.refused.map(line => outing.lines[line - 1])).join("\n")
   for verb in [
     "draw", "split", "redraw", "reverse", "remove", "restore", "note", "suggest", "detour",
+    "reroute",
   ] {
     expect refused.contains(": {verb} ")
   }
@@ -303,11 +311,24 @@ test "outings meet the rare cases that they're meant to" {
   expect deeds.any(deed => deed.act is :draw(_, start, _) and start.point % 1000 != 0)
 }
 
+// Whether the deeds are different reroutes of one route, made by hikers who were apart.
+fn are_rivals(a: Deed, b: Deed) -> Bool {
+  a.act is :reroute(ours, _)
+    and b.act is :reroute(theirs, _)
+    and ours == theirs
+    and a.act != b.act
+    and not a.seen.has(b.id)
+    and not b.seen.has(a.id)
+}
+
 test "tangles meet the rare cases that they're meant to" {
-  output = List.filled_by(20, seed => Outing.in_tangle(seed).output()).join("")
+  outings = List.filled_by(20, seed => Outing.in_tangle(seed))
+  output = outings.map(outing => outing.output()).join("")
   walks = output.split_text("-- ").filter(block => block.starts_with("detour"))
   mended = walks.filter(walk => walk.contains("(detour)"))
   expect mended.size > walks.size / 5 and mended.any(walk => walk.contains("BROKEN"))
   expect mended.any(walk => walk.count("(detour)") > 4)
   expect output.lines().any(line => line.contains(", 0 m ") and line.ends_with("(detour)"))
+  expect output.lines().any(line => line.contains("rerouted by") and line.ends_with("BROKEN"))
+  expect outings.any(outing => outing.deeds.any(a => outing.deeds.any(b => are_rivals(a, b))))
 }

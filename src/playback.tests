@@ -34,6 +34,7 @@ test "in the middle of a sync, a device shows just the edits that it has" (seed:
   var played = catch_up(edit simulation, outing, 0)
   for step in 0..80 {
     outing.improvise(Hiker.all[rng.below(3)])
+    if step % 4 == 0 { outing.reroute(Hiker.all[rng.below(3)]) }
     played = catch_up(edit simulation, outing, played)
     for _ in 0..rng.below(4) { simulation.tick() }
     for index, hiker in Hiker.all {

@@ -1,4 +1,5 @@
 // The part of the model that says what a hiker's words mean, and which of them a device refuses.
+import ./bypass
 import ./model { Act, Ground, Hiker, Kind, Naming, Spot, Thing, Verb, View, Way, point_text }
 
 pub data Turn { path: Text, is_downward: Bool, to: Text }
@@ -9,6 +10,7 @@ pub type Wish =
   | mark(verb: Verb, path: Text, low: Int, high: Int)
   | reverse_all(path: Text)
   | suggest(route: Text, start: Text, turns: List<Turn>)
+  | reroute(route: Text)
 
 // The wish as a script has it. A removal or a note has its deed's id as its text.
 pub fn Wish.words(self, id: Int) -> Text {
@@ -30,6 +32,7 @@ pub fn Wish.words(self, id: Int) -> Text {
       steps = turns.map(turn => "{if turn.is_downward { "-" } else { "" }}{turn.path} {turn.to}")
       "suggest {route} {start} {steps.join(" ")}"
     }
+    :reroute(route) => "reroute {route}"
   }
 }
 
@@ -81,6 +84,15 @@ pub fn Wish.grant(self, view: View, hiker: Hiker, id: Int) -> Grant? {
       }
 
       Grant { act: :suggest, namings: [Naming { word, hiker, thing: :route(id, ways) }] }
+    }
+    :reroute(label) => {
+      route = try called(view, :route, label)
+      ways = bypass.best_ways(view, route)
+      if ways.any(walked => view.measure(walked).1) {
+        none
+      } else {
+        Grant { act: :reroute(route, ways) }
+      }
     }
   }
 }
