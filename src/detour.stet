@@ -1,23 +1,79 @@
 // The best way to walk a route, round whatever breaks a device knows of.
-import ./atlas { Atlas }
+part proofs/detour
+
+import ./atlas { Atlas, junction_on, legs_meet }
 import ./change { Leg }
 import ./directory { Name }
+import ./itinerary { uses_removed_ground }
 import ./park { Park }
 import ./search
 
+// Whether `pieces` lead from the leg's first junction to its last, with no gap or removed ground.
+spec fn is_way_round(atlas: Atlas, pieces: [Leg], leg: Leg) -> Bool {
+  first = pieces.first() else return false
+  last = pieces[pieces.size - 1]
+  legs_meet(atlas.trails, pieces)
+    and (every piece in pieces { not uses_removed_ground(atlas, piece) })
+    and junction_on(atlas.trails, first.path, first.span.from)
+      == junction_on(atlas.trails, leg.path, leg.span.from)
+    and junction_on(atlas.trails, last.path, last.span.to)
+      == junction_on(atlas.trails, leg.path, leg.span.to)
+}
+
+spec fn stands_for(atlas: Atlas, pieces: [Leg], leg: Leg) -> Bool {
+  pieces == [leg] or (uses_removed_ground(atlas, leg) and is_way_round(atlas, pieces, leg))
+}
+
+// Whether `pieces` are each of `legs` in turn, either as it is or, if it's broken, by a way round.
+// So they reach each junction that the legs' hiker named, in order.
+pub spec fn is_mending_of(atlas: Atlas, pieces: [Leg], legs: [Leg]) -> Bool {
+  leg = legs.last() else return pieces.is_empty()
+  any cut in 0..pieces.size {
+    is_mending_of(atlas, pieces[..cut], legs[..legs.size - 1])
+      and stands_for(atlas, pieces[cut..], leg)
+  }
+}
+
 // Starts afresh from the route as it was first suggested, and mends each leg by itself.
 pub fn walk(atlas: Atlas, route: Name) -> List<Leg> {
+  claim legs_meet(atlas.trails, result)
+  claim atlas.routes.get(route) is some(found)
+    and is_mending_of(atlas, result, found.suggested)
+    and every piece in result {
+      found.suggested.has(piece) or not uses_removed_ground(atlas, piece)
+    }
+
   legs = atlas.routes.at(route).suggested
-  if legs.all(leg => atlas.is_open(leg)) { return legs }
+  prove legs_meet(atlas.trails, legs)
+  if legs.all(leg => atlas.is_open(leg)) {
+    proof unchanged_is_mending(atlas, legs)
+    return legs
+  }
 
   park = Park(atlas)
   var mended = List<Leg>()
-  for leg in legs { mended.append(mend(atlas, park, leg)) }
+  for i, leg in legs {
+    invariant legs_meet(atlas.trails, mended) and is_mending_of(atlas, mended, legs[..i])
+    invariant every piece in mended { legs.has(piece) or not uses_removed_ground(atlas, piece) }
+    invariant if mended.last() is some(last) {
+      i > 0
+        and junction_on(atlas.trails, last.path, last.span.to)
+          == junction_on(atlas.trails, legs[i - 1].path, legs[i - 1].span.to)
+    }
+
+    pieces = mend(atlas, park, leg)
+    proof itinerary.joined_legs_meet(atlas, mended, pieces)
+    proof one_more_leg(atlas, mended, legs[..i], pieces, leg)
+    mended.append(pieces)
+  }
+
   mended
 }
 
 // A leg that's unbroken, or that no detours can clear, stays as it is.
 fn mend(atlas: Atlas, park: Park, leg: Leg) -> List<Leg> {
+  claim stands_for(atlas, result, leg)
+
   if atlas.is_open(leg) { return [leg] }
   pieces = search.best_walk(atlas, park, leg) else return [leg]
   if not can_replace(atlas, pieces, leg) { panic("the search finds an open walk with no gap") }
@@ -25,6 +81,8 @@ fn mend(atlas: Atlas, park: Park, leg: Leg) -> List<Leg> {
 }
 
 fn can_replace(atlas: Atlas, pieces: [Leg], leg: Leg) -> Bool {
+  claim result == is_way_round(atlas, pieces, leg)
+
   first = pieces.first() else return false
   last = pieces[pieces.size - 1]
   atlas.can_follow(pieces)

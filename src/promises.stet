@@ -1,8 +1,9 @@
-// The spec's rules about splits, reversals and removals, in its own terms. The program never calls
-// these functions. Each is proved to return true, whatever it's given.
+// The spec's rules about splits, reversals, removals and reroutes, in its own terms. The program
+// never calls these functions. Each is proved to return true, whatever it's given.
 import ./atlas { Atlas }
-import ./change { Place }
+import ./change { Leg, Place }
 import ./directory { Name }
+import ./history { Edit }
 import ./itinerary { are_pieces_of, is_broken, is_true_to }
 import ./markings { shows }
 import ./merge { are_alike, have_same_edits }
@@ -142,6 +143,43 @@ pub fn two_splits_cut_every_route(
       place => stage.path != place.path or not stage.segment.span.passes(place.point)
     )
   })
+}
+
+// No edit but its own reroute moves a route, or turns it round, or changes which parts are detours.
+pub fn only_a_reroute_moves_a_route(atlas: Atlas, new: Edit, route: Name) -> ProofOnly<Bool> {
+  proved require every made in atlas.applied { made.stamp != new.stamp }
+  require not (new.change is :reroute(moved, _) and moved == route)
+  claim result
+
+  legs = atlas.routes.at(route).legs()
+  var after = copy atlas
+  after.apply(new.stamp, new.change)
+  stages = itinerary.of_route(after, route)
+  proof_only(are_pieces_of(stages.map(stage => stage.leg()), legs))
+}
+
+// A route is the whole walk of its latest reroute, whatever order they came in. It names that
+// reroute's hiker just if the walk has a detour.
+pub proof fn latest_reroute_wins(atlas: Atlas, name: Name, stamp: Stamp, walk: List<Leg>) {
+  require any made in atlas.applied {
+    made.stamp == stamp and made.change is :reroute(moved, legs) and moved == name and legs == walk
+  }
+
+  require every made in atlas.applied {
+    if made.change is :reroute(moved, _) and moved == name { not made.stamp > stamp }
+  }
+
+  claim atlas.routes.get(name) is some(route)
+    and route.legs() == walk
+    and route.rerouted_by()
+      == if any leg in walk { leg.is_detour } { some(stamp.author) } else { none }
+}
+
+pub proof fn unmoved_until_rerouted(atlas: Atlas, name: Name) {
+  require every made in atlas.applied { not (made.change is :reroute(moved, _) and moved == name) }
+  claim if atlas.routes.get(name) is some(route) {
+    route.legs() == route.suggested and route.rerouted_by() is none
+  }
 }
 
 // Atlases that have had the same edits, in whatever orders, have the same routes and paths.

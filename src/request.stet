@@ -2,8 +2,9 @@
 // turns it into a change.
 import ./atlas { Atlas, is_on_network, junction_on, legs_meet }
 import ./change { Change, End, Leg, Place }
-import ./detour
+import ./detour { is_mending_of }
 import ./directory { Directory, Name }
+import ./itinerary { uses_removed_ground }
 import ./stamp { Stamp }
 import ./stretch { Point, Span, Stretch, point_text }
 import ./survey { Drawing, Metres }
@@ -30,7 +31,15 @@ fn refusal(reason: Str) -> Refusal { Refusal { reason } }
 
 pub fn Request.to_change(self, atlas: Atlas, author: Str) -> Change {
   claim if succeeds and result is :suggest(_, route) {
-    route.size > 0 and legs_meet(atlas.trails, route)
+    route.size > 0 and legs_meet(atlas.trails, route) and every part in route { not part.is_detour }
+  }
+
+  // A reroute has no gap or break, and keeps to the junctions that were first suggested.
+  claim if succeeds and result is :reroute(name, walk) {
+    atlas.routes.get(name) is some(route)
+      and legs_meet(atlas.trails, walk)
+      and is_mending_of(atlas, walk, route.suggested)
+      and every piece in walk { not uses_removed_ground(atlas, piece) }
   }
 
   // A restoration lists just the removals that the device has on its stretch.
@@ -165,7 +174,9 @@ fn rerouting(atlas: Atlas, label: Str) -> Change {
 // legs always meet.
 fn legs(atlas: Atlas, start: Str, steps: [Step]) -> List<Leg> {
   claim if succeeds {
-    result.size == steps.size and legs_meet(atlas.trails, result)
+    result.size == steps.size
+      and legs_meet(atlas.trails, result)
+      and every part in result { not part.is_detour }
   }
 
   var found = List<Leg>(), from = start
@@ -184,6 +195,7 @@ fn legs(atlas: Atlas, start: Str, steps: [Step]) -> List<Leg> {
 fn leg(atlas: Atlas, from: Str, step: Step) -> Leg {
   claim if succeeds {
     is_on_network(atlas.trails, result)
+      and not result.is_detour
       and junction_on(atlas.trails, result.path, result.span.from) == atlas.junction_called(from)
       and junction_on(atlas.trails, result.path, result.span.to) == atlas.junction_called(step.to)
   }

@@ -15,7 +15,7 @@ proof fn joined_pieces(pieces: [Leg], legs: [Leg], more: [Leg], leg: Leg) {
   }
 }
 
-proof fn joined_legs_meet(atlas: Atlas, a: [Leg], b: [Leg]) {
+pub proof fn joined_legs_meet(atlas: Atlas, a: [Leg], b: [Leg]) {
   require legs_meet(atlas.trails, a) and legs_meet(atlas.trails, b)
   require if a.last() is some(last) and b.first() is some(next) {
     junction_on(atlas.trails, last.path, last.span.to)
