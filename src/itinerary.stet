@@ -78,6 +78,7 @@ pub fn of_legs(atlas: Atlas, legs: [Leg]) -> List<Stage> {
 
   var stages = List<Stage>()
   for i, leg in legs {
+    // Each of the claims holds of the legs so far.
     invariant are_pieces_of(stages.map(stage => stage.leg()), legs[..i])
     invariant stages.sum(stage => stage.segment.metres)
       == legs[..i].sum(done => leg_length(atlas, done))

@@ -250,9 +250,7 @@ pub spec fn Path.has_removal_on(self, span: Span) -> Bool {
 pub fn Path.is_open(self, span: Span) -> Bool {
   claim result == not @has_removal_on(span)
 
-  breaks = @removals.along(span)
-  prove if breaks.size > 0 { shows(breaks, breaks[0].stamp, breaks[0].span.stretch().low) }
-  breaks.is_empty()
+  @removals.along(span).is_empty()
 }
 
 fn Path.segment(self, span: Span) -> Segment {
