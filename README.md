@@ -1,9 +1,10 @@
 # Trails Split and Rejoined
 
 Hikers' devices merge their edits to a trail network. A suggested route stays continuous while other
-people split, reverse or redraw its paths, and is shown as broken where a stretch is removed. The
-command plays a script of edits on simulated devices, which crash and talk over a faulty network.
-Then it brings them all back into touch, and prints each route.
+people split, reverse or redraw its paths, and is shown as broken where a stretch is removed. Anyone
+can find a way round the break, and make that the route. The command plays a script of edits on
+simulated devices, which crash and talk over a faulty network. Then it brings them all back into
+touch, and prints each route.
 
     stet build
     tmp/main examples/washout.trails
@@ -40,6 +41,8 @@ command on each line. A line that begins with `#` is a comment.
 | `ann: restore ridge 500..650` | Lifts the removals there that this device has heard of |
 | `ann: note ridge 900..920 spring` | Attaches a note to a stretch |
 | `ann: routes`, `ann: paths` | Prints what this device shows now |
+| `ann: detour up` | Prints the best way to walk a route round the breaks that this device knows of, and changes nothing |
+| `ann: reroute up` | Makes that walk the route, for everyone. It's refused if the walk would still be broken |
 
 | A command for the network | What it does |
 |-|-|
@@ -55,19 +58,47 @@ Ten thousand edits on five devices take a few seconds, if the script syncs only 
 crash replays that device's whole journal, so 50,000 take about a minute, and 10,000 with a `sync`
 after each take about two minutes. With `--crash 0`, those take seconds too.
 
+## Detours
+
+    route loop by ann, rerouted by bo: 2250 m, continuous
+      1. gate -> saddle, 400 m forward on ridge 0..400
+      2. saddle -> cairn, 550 m forward on bypass 0..550 (detour)
+      3. cairn -> summit, 400 m forward on ridge 800..1200
+      4. summit -> gate, 900 m backward on valley 900..0
+
+Both commands start afresh from the route as it was first suggested. They mend each broken **leg**,
+from one junction that its hiker named to the next, by itself.
+
+- A detour leaves the leg at a junction, and rejoins it at a different one further along. In between
+  it doesn't touch the leg, pass a junction twice or use a segment that has any removed ground.
+- The detours that are chosen clear all of the leg's breaks with the **least change**, which is their
+  metres plus the metres that they skip. If none can, the leg stays as it is.
+- A tie goes to the shorter walk. After that, where the walks first part, it goes to staying on the
+  leg, then to the path that `paths` lists first, and then to going toward higher points.
+
+A rerouted route keeps to the ground that was chosen, and breaks if some of that is removed. Only
+another reroute moves it, and one that needs no detour puts it back as it was first suggested.
+
+In a park of 25,000 paths, either command takes under a tenth of a second for most routes, even with
+thousands of breaks. It's slower if each of many breaks needs a search of the whole park: 2,500 such
+breaks among 15,000 paths take about ten seconds.
+
 ## What's proved, and what's tested
 
 The proofs cover every input, for calls that return. None says that the program can't panic.
 
 **Proved of routes** (in promises, itinerary, atlas and report):
 
-- A suggested route's legs meet at junctions, and no later edit changes the route or parts its legs.
+- A route's legs meet at junctions, and no later edit parts them. Only its own reroute changes the
+  route, so no split or reversal moves a detour that's been chosen, or turns it round.
+- A rerouted route is the whole walk of its latest reroute. Its first line names that reroute's hiker
+  just if the walk has a detour.
 - Its segments run end to end along just those legs, in their order and direction, and none runs
   through a split. So two splits both take effect, with no gap or overlap.
 - A split leaves each route's length alone, and each segment's `forward` or `backward`.
 - Each segment has a break on just the ground that's removed, and each note on just its own ground.
-- A route's first line gives the length of its legs, and says `BROKEN` just if one of them uses
-  removed ground.
+- In `routes`, a route's first line gives the length of its legs, and says `BROKEN` just if one of
+  them uses removed ground.
 
 **Proved of paths** (in layer, survey, path, request and merge):
 
@@ -95,15 +126,23 @@ The proofs cover every input, for calls that return. None says that the program 
 
 These steps aren't joined into one proof about a whole run.
 
-**Checked on every run,** by a panic: that a route or a reversal arrives after its paths and
-junctions, that a route's legs meet as it arrives, that a journal has no edit twice, and that all
+**Checked on every run,** by a panic: that a route, a reroute or a reversal arrives after its paths
+and junctions, that a route's legs meet as it arrives, that a journal has no edit twice, and that all
 devices end up printing the same routes.
+
+The search's answer for each leg is checked on every call too. From that check it's proved (in detour
+and request) that a detoured walk has no gap, reaches each junction that its hiker named, in order,
+and leaves each unbroken leg as it is. Its detours use no ground that the choosing device knew was
+removed, and nor does any part of a reroute.
 
 **Only tested:**
 
 - Reading a script, finding what a name means, and which lines are accepted or refused. That
   includes that a split, redraw, removal or note is made at the place that its hiker asked for, and
   that a route takes the paths and directions that its hiker asked for.
+- That the detours are allowed ones, have the least change and win any tie, that just their segments
+  are marked, and that a leg is left broken only if none clear it. So is that a split or a reversal
+  doesn't change which ones a new search chooses, and the text that `detour` prints.
 - That every route is printed, and that no break or note is listed twice.
 - Junctions' names, the words of notes and removals, the order of routes, breaks and notes, the
   distances to breaks and notes, all of `paths`, and the printed text after a route's first line.
@@ -113,17 +152,20 @@ devices end up printing the same routes.
 The main tests play generated scripts through lost, repeated and late messages, partitions, crashes
 and torn writes, and compare what's printed and which lines are refused with a separate model. Their
 hikers draw paths while apart, start them at splits, make rings, suggest routes of several legs, clash
-over names, sync while a device is off, and go on editing in the middle of a sync.
+over names, sync while a device is off, and go on editing in the middle of a sync. They also
+look for detours and reroute, in tangles of short paths where many walks tie. The model chooses by
+trying every allowed detour.
 
 ## Where things are
 
 | In src/ | |
 |-|-|
 | stretch, layer, survey, locator, markings, path | One path: its points, lengths, splits, directions, removals and notes |
-| stamp, change, directory, atlas | Edits, and how they merge into a trail network |
+| stamp, change, directory, route, atlas | Edits, and how they merge into a trail network |
 | request, itinerary, report | From a hiker's words to permanent points, and back |
+| park, search, detour | The best way round a route's breaks |
 | device, history, journal | The rules that each device follows to sync and to survive a crash |
 | network, disk, simulation | The simulated world and its faults |
 | script, playback, main | The command |
 | promises, merge, ledger, durability | Rules that are there only to be proved. The lemmas are in src/proofs/ |
-| model.tests, wish.tests, outing.tests | The model, and the scripts that are generated from it |
+| model.tests, wish.tests, bypass.tests, outing.tests | The model, and the scripts that are generated from it |
