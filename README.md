@@ -79,9 +79,9 @@ from one junction that its hiker named to the next, by itself.
 A rerouted route keeps to the ground that was chosen, and breaks if some of that is removed. Only
 another reroute moves it, and one that needs no detour puts it back as it was first suggested.
 
-In a park of 25,000 paths, either command takes under a tenth of a second for most routes, even with
-thousands of breaks. It's slower if each of many breaks needs a search of the whole park: 2,500 such
-breaks among 15,000 paths take about ten seconds.
+In a park of 25,000 paths, either command usually takes less than half a second, even with thousands
+of breaks. It's slower if each of many breaks needs a search of the whole park: 2,500 such breaks
+among 15,000 paths take about ten seconds.
 
 ## What's proved, and what's tested
 
