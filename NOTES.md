@@ -2,11 +2,16 @@
 
 ## Open questions about the spec
 
-None.
+**In km or miles, should a route's first line always be the sum of its printed segments?** The ticket
+for `--units` asks for that, but it can't always hold together with rule 1. A route of 1010 m is
+1.01 km. Split in the middle, it has two segments of 0.51 km, so their sum would make it 1.02 km.
+Rule 1 is kept, so the first line still says 1.01 km. It differs from the sum only if a leg runs
+through a split. The other ways out are to let a split change the printed length, or to round some
+segments the wrong way so that they add up.
 
 ## Rules that must always hold
 
-1. Splitting a path never changes my route's length or direction of travel.
+1. Splitting a path never changes my route's length, in any units, or its direction of travel.
 2. Two different splits of one path both take effect, and leave no gap or overlap.
 3. If my route uses a removed stretch, it's shown as broken at that place, and nowhere else.
 4. My routes and notes stay on the same ground, however the paths are split, reversed or redrawn.
@@ -17,6 +22,8 @@ None.
    use no ground that the choosing device knew was removed.
 8. A leg gets the least change that's allowed, and is left broken only if no allowed detours clear it.
 9. Splitting or reversing a path never changes which ground a detour takes, or which way it's walked.
+10. The units change only how distances are printed. The same segments, breaks, notes and detours
+    appear in the same order, and the same lines are refused.
 
 ## Other rules that a user would notice
 
@@ -36,6 +43,10 @@ None.
   wrong.
 - A redraw spreads its stretch's points evenly. Distances are rounded down to whole metres in a way
   that always adds up, so a very short segment or break can show as 0 m.
+- In km or miles, each distance is converted from those whole metres, and rounded to the nearest
+  hundredth, with a half going up. A path's length is the sum of its printed segments, so a split can
+  change it. A route's is the sum of its legs, each rounded whole. A leg with detours is rounded in
+  parts, which end where the walk changes paths or passes a ring's first junction.
 - A redraw doesn't restore a removed stretch. A broken route's length includes its breaks, and a
   route may be suggested over a stretch that's known to be removed.
 - A route that only touches the end of a removed stretch isn't broken. Removals that overlap are each
