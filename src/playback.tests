@@ -4,7 +4,7 @@ import ./detour
 import ./model { Hiker }
 import ./outing { Outing }
 import ./stamp { Stamp }
-import ./stretch { Offset, Span }
+import ./stretch { Offset }
 import ./atlas { Atlas }
 
 const harsh = Faults { loss: 30, repeat: 30, delay: 8, crash: 10 }
@@ -56,22 +56,9 @@ test "in the middle of a sync, a device shows just the edits that it has" (seed:
   }
 }
 
-// The ground that each route's detour would take, with the cuts between its segments left out.
-fn detoured_ground(atlas: Atlas) -> List<List<Leg>> {
-  atlas.routes.names().map(route => {
-    var runs = List<Leg>()
-    for leg in detour.walk(atlas, route) {
-      if edit runs.last() is some(last)
-          and (last.path, last.is_detour, last.span.to) == (leg.path, leg.is_detour, leg.span.from)
-          and last.span.is_rising() == leg.span.is_rising() {
-        last.span = Span { from: last.span.from, to: leg.span.to }
-      } else {
-        runs.push(leg)
-      }
-    }
-
-    runs
-  })
+// The pieces that each route's detour would have.
+fn detoured_walks(atlas: Atlas) -> List<List<Leg>> {
+  atlas.routes.names().map(route => detour.walk(atlas, route))
 }
 
 test "splits and reversals don't change which detours are chosen" (seed: Int) {
@@ -84,12 +71,12 @@ test "splits and reversals don't change which detours are chosen" (seed: Int) {
   }
 
   atlas = copy simulation.device(0).atlas
-  before = detoured_ground(atlas)
+  before = detoured_walks(atlas)
   for i, name in atlas.trails.names() {
     (path, label) = (atlas.trails.at(name).path, atlas.trails.label(name))
     point = Offset(0.001) * rng.below(path.whole.high.units)
     if not path.has_junction(point) { simulation.record(0, :split(label, point, "cut{i}")) }
     if rng.chance(0.5) { simulation.record(0, :reverse(label, none)) }
-    expect detoured_ground(simulation.device(0).atlas) == before
+    expect detoured_walks(simulation.device(0).atlas) == before
   }
 }

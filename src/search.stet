@@ -4,6 +4,7 @@
 // it walks forward, and at each junction takes the first way that keeps to that cost.
 import ./atlas { Atlas }
 import ./change { Leg }
+import ./directory { Name }
 import ./park { Exit, Park }
 import ./stretch { Point, Span }
 
@@ -35,7 +36,8 @@ data Finish {
   reach: Int?,
 }
 
-// Returns the pieces of the best walk, or none if no detours clear all of the leg's breaks.
+// Returns the pieces of the best walk, or none if no detours clear all of the leg's breaks. A piece
+// runs on through any split that the walk only passes, so no split changes the pieces.
 pub fn best_walk(atlas: Atlas, park: Park, leg: Leg) -> List<Leg>? {
   course = Course(atlas, park, leg)
   finishes = course.finishes(park)
@@ -45,7 +47,7 @@ pub fn best_walk(atlas: Atlas, park: Park, leg: Leg) -> List<Leg>? {
   while at < course.stops.size - 1 {
     if finishes[at]?.reach is some(reach) {
       for exit in course.first_detour(park, finishes, at, reach) {
-        pieces.push(Leg { path: park.paths[exit.path], span: exit.span, is_detour: true })
+        add_to_detour(edit pieces, park.paths[exit.path], exit.span)
         if course.rejoins.get(exit.to) is some(stop) { at = stop }
       }
     } else {
@@ -56,6 +58,18 @@ pub fn best_walk(atlas: Atlas, park: Park, leg: Leg) -> List<Leg>? {
   }
 
   pieces
+}
+
+fn add_to_detour(edit pieces: List<Leg>, path: Name, span: Span) {
+  if edit pieces.last() is some(last)
+      and last.is_detour
+      and last.path == path
+      and last.span.to == span.from
+      and last.span.is_rising() == span.is_rising() {
+    last.span = Span { from: last.span.from, to: span.to }
+  } else {
+    pieces.push(Leg { path, span, is_detour: true })
+  }
 }
 
 fn Course.new(atlas: Atlas, park: Park, leg: Leg) -> Course {

@@ -1,4 +1,3 @@
-import ./directory { Name }
 import ./sketch { atlas_of }
 
 // The best walk for the one leg of the route `up`. A star marks each piece of a detour.
@@ -40,7 +39,7 @@ test "a tie goes to the leg, then to the first path, and then upward" {
 test "one long detour and two short ones can tie" {
   two = "remove ridge 340..350; draw m c d 10; draw n d e 10"
   expect on_ridge("{two}; draw k c hut 15; split k 12 bend; draw o hut e 5")
-    == "ridge 0..200, *k 0..12, *k 12..15, *o 0..5, ridge 400..500"
+    == "ridge 0..200, *k 0..15, *o 0..5, ridge 400..500"
   expect on_ridge("{two}; draw p c e 20") == "ridge 0..200, *m 0..10, *n 0..10, ridge 400..500"
 }
 
@@ -65,10 +64,15 @@ test "two detours may share ground" {
 
 test "segments of 0 m don't lead a detour back on itself, or into a dead end" {
   flat = "draw p c d 1; split p 0.2 x; split p 0.4 y; split p 0.6 z"
-  expect on_ridge(flat)
-    == "ridge 0..200, *p 0..0.2, *p 0.2..0.4, *p 0.4..0.6, *p 0.6..1, ridge 300..500"
+  expect on_ridge(flat) == "ridge 0..200, *p 0..1, ridge 300..500"
   expect on_ridge("draw p c d 1; split p 0.5 x; draw g x far 1; split g 0.5 y")
-    == "ridge 0..200, *p 0..0.5, *p 0.5..1, ridge 300..500"
+    == "ridge 0..200, *p 0..1, ridge 300..500"
+}
+
+test "a piece ends where the walk passes a ring's first junction, but not at a split" {
+  ring = "draw ring x x 90; split ring 10 y; split ring 20 z; split ring 80 w; remove ring 40..50"
+  expect on_ridge("{ring}; draw p c z 1; draw q w d 1")
+    == "ridge 0..200, *p 0..1, *ring 20..0, *ring 90..80, *q 0..1, ridge 300..500"
 }
 
 test "a whole ring may be left at its start or rejoined at its end, but not both by one detour" {
