@@ -2,7 +2,7 @@
 import server/scenarios { CommandResult, run_command }
 import ./main
 
-fn expect_run(script: Str, output: Str, options: Str = "", refusals: [Str] = []) {
+pub fn expect_run(script: Str, output: Str, options: Str = "", refusals: [Str] = []) {
   scenarios.run(main.main, autostart: false, files: [], () => {
     result = run_command(options, input: script)
     expect result.stdout == output

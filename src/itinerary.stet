@@ -38,6 +38,12 @@ pub spec fn leg_length(atlas: Atlas, leg: Leg) -> Int {
   }
 }
 
+pub fn measure(atlas: Atlas, leg: Leg) -> Int {
+  claim result == leg_length(atlas, leg)
+
+  atlas.trails.at(leg.path).path.survey.length(leg.span)
+}
+
 pub spec fn uses_removed_ground(atlas: Atlas, leg: Leg) -> Bool {
   atlas.trails.get(leg.path) is some(trail) and trail.path.has_removal_on(leg.span)
 }

@@ -5,14 +5,15 @@ import ./report
 import ./request { Refusal, route_called }
 import ./script { Line, Script }
 import ./simulation { Simulation, Stalled, patience_ticks }
+import ./units { Units }
 
 pub type Outcome = all_done | some_refused | stalled
 
 // A line that's refused changes nothing, and the script goes on.
-pub fn play(script: Script, faults: Faults, seed: Int) -> Outcome {
+pub fn play(script: Script, faults: Faults, seed: Int, units: Units) -> Outcome {
   var simulation = Simulation(script.devices, faults, seed), outcome = Outcome.all_done
   for line in script.lines {
-    perform(edit simulation, line) catch e {
+    perform(edit simulation, line, units) catch e {
       match e {
         Refusal(refusal) => {
           io.print_error("trails: line {line.number}: refused: {refusal.reason}")
@@ -25,21 +26,21 @@ pub fn play(script: Script, faults: Faults, seed: Int) -> Outcome {
   }
 
   simulation.reunite() catch Stalled(_) { return give_up("after the last line") }
-  io.write_stdout(agreed_routes(simulation))
+  io.write_stdout(agreed_routes(simulation, units))
   io.print_error(statistics(simulation))
   outcome
 }
 
-fn perform(edit simulation: Simulation, line: Line) {
+fn perform(edit simulation: Simulation, line: Line, units: Units) {
   match line.command {
     :request(device, request) => simulation.record(device, request)
     :show(index, view) => {
       device = simulation.device(index)
       (word, listing) = match view {
-        :routes => ("routes", report.routes(device.atlas))
-        :paths => ("paths", report.paths(device.atlas))
+        :routes => ("routes", report.routes(device.atlas, units))
+        :paths => ("paths", report.paths(device.atlas, units))
         :detour(route) =>
-          ("detour", report.detoured_route(device.atlas, route_called(device.atlas, route)))
+          ("detour", report.detoured_route(device.atlas, route_called(device.atlas, route), units))
       }
 
       io.write_stdout("-- {word} on {device.name}'s device, at line {line.number}\n{listing}\n")
@@ -60,8 +61,8 @@ fn give_up(when: Str) -> Outcome {
   :stalled
 }
 
-fn agreed_routes(simulation: Simulation) -> Text {
-  listings = simulation.on_each_device(device => report.routes(device.atlas))
+fn agreed_routes(simulation: Simulation, units: Units) -> Text {
+  listings = simulation.on_each_device(device => report.routes(device.atlas, units))
   if listings.any(listing => listing != listings[0]) {
     panic("devices with the same edits disagree")
   }

@@ -14,7 +14,7 @@ fn catch_up(edit simulation: Simulation, outing: Outing, start: Int) -> Int {
   lines = script.parse(outing.script()).lines
   for line in lines[start..] {
     is_refused = {
-      perform(edit simulation, line)
+      perform(edit simulation, line, :m)
       false
     } catch Refusal(_) {
       true
@@ -66,7 +66,7 @@ test "splits and reversals don't change which detours are chosen" (seed: Int) {
   var rng = random.new(seed), simulation = Simulation(["ann", "bo", "cy"], harsh, seed)
   for line in script.parse(Outing.in_tangle(seed).script()).lines {
     if line.command is not :show(_, _) {
-      perform(edit simulation, line) catch Refusal(_) {}
+      perform(edit simulation, line, :m) catch Refusal(_) {}
     }
   }
 
