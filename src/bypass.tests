@@ -79,7 +79,22 @@ fn mended(hops: [Hop], leg: Way) -> List<Way> {
     if walks.min_by(walk => walk.score()) is some(walk) { best[left] = walk }
   }
 
-  if best.get(0) is some(walk) { walk.hops.map(hop => hop.way) } else { [leg] }
+  if best.get(0) is some(walk) { runs(walk.hops) } else { [leg] }
+}
+
+// One way for each run of hops along a path.
+fn runs(hops: [Hop]) -> List<Way> {
+  var ways = List<Way>(), first = 0
+  for i, hop in hops {
+    goes_on =
+      hops.get(i + 1) is some(next) and next.rank == hop.rank and next.way.from == hop.way.to
+    if not goes_on {
+      ways.push(Way { ..hop.way, from: hops[first].way.from })
+      first = i + 1
+    }
+  }
+
+  ways
 }
 
 pub fn best_ways(view: View, route: Thing) -> List<Way> {

@@ -214,6 +214,70 @@ test "metres can be asked for" with scenarios {
   expect_run(washout, output, "--units m")
 }
 
+test "a first line adds up the rounded segments, but a split doesn't change a route's"
+    with scenarios {
+  script = """
+    devices ann
+    ann: draw ridge gate summit 1010
+    ann: suggest whole gate ridge summit
+    ann: routes
+    ann: split ridge 505 saddle
+    ann: suggest halves gate ridge saddle ridge summit
+    ann: paths
+    """
+  output = """
+    -- routes on ann's device, at line 4
+    route whole by ann: 1.01 km, continuous
+      1. gate -> summit, 1.01 km forward on ridge 0..1010
+
+    -- paths on ann's device, at line 7
+    path ridge by ann: 1.02 km, continuous
+      1. gate -> saddle, 0.51 km forward on ridge 0..505
+      2. saddle -> summit, 0.51 km forward on ridge 505..1010
+
+    -- routes on every device
+    route halves by ann: 1.02 km, continuous
+      1. gate -> saddle, 0.51 km forward on ridge 0..505
+      2. saddle -> summit, 0.51 km forward on ridge 505..1010
+    route whole by ann: 1.01 km, continuous
+      1. gate -> saddle, 0.51 km forward on ridge 0..505
+      2. saddle -> summit, 0.51 km forward on ridge 505..1010
+
+    """
+  expect_run(script, output, "--units km")
+}
+
+test "nor does a split of its detour, before the reroute or after it" with scenarios {
+  (split, reroute) = ("ann: split bypass 505 ford", "ann: reroute up")
+  script = """
+    devices ann
+    ann: draw ridge gate summit 900
+    ann: suggest up gate ridge summit
+    ann: remove ridge 500..650
+    ann: draw bypass gate summit 1010
+    ann: detour up
+    {each("{split}\n{reroute}", "{reroute}\n{split}")}
+    ann: detour up
+    """
+  output = """
+    -- detour on ann's device, at line 6
+    route up by ann: 1.01 km, continuous
+      1. gate -> summit, 1.01 km forward on bypass 0..1010 (detour)
+
+    -- detour on ann's device, at line 9
+    route up by ann: 1.01 km, continuous
+      1. gate -> ford, 0.51 km forward on bypass 0..505 (detour)
+      2. ford -> summit, 0.51 km forward on bypass 505..1010 (detour)
+
+    -- routes on every device
+    route up by ann, rerouted by ann: 1.01 km, continuous
+      1. gate -> ford, 0.51 km forward on bypass 0..505 (detour)
+      2. ford -> summit, 0.51 km forward on bypass 505..1010 (detour)
+
+    """
+  expect_run(script, output, "--units km")
+}
+
 test "any other units, or none, are a wrong option" with scenarios {
   scenarios.run(main.main, autostart: false, files: [], () => {
     options = each("--units yards", "--units KM", "--units k", "--units=", "--units")

@@ -1,5 +1,6 @@
 // These tests run the real main on a simulated machine.
 import server/scenarios { CommandResult, run_command }
+import ./model { Unit }
 import ./outing { Outing, max_delay }
 
 const washout: [u8] = embed "../examples/washout.trails"
@@ -83,8 +84,9 @@ fn refused_lines(stderr: Str) -> List<Int> {
 
 fn expect_as_modelled(outing: Outing, seed: Int) {
   with_tool(() => {
+    units = if outing.unit is :m { "" } else { "--units {outing.unit.name}" }
     result = run_command(
-      "--seed={seed} --loss 30 --repeat 30 --delay {max_delay} --crash 10",
+      "{units} --seed={seed} --loss 30 --repeat 30 --delay {max_delay} --crash 10",
       input: outing.script(),
     )
     expect result.exit_code == if outing.refused.is_empty() { 0 } else { 1 }
@@ -102,4 +104,16 @@ test "in a tangle of paths, every detour is the one that the model chooses" (see
     with scenarios {
   set_time_limit(120s)
   expect_as_modelled(Outing.in_tangle(seed), seed)
+}
+
+test "in kilometres and miles too, everything is as the model prints it" (seed: Int)
+    with scenarios {
+  set_time_limit(120s)
+  unit = if seed % 2 == 0 { Unit.km } else { Unit.mi }
+  expect_as_modelled(Outing(seed, 60, unit), seed)
+}
+
+test "so are the detours in a tangle" (seed: Int) with scenarios {
+  set_time_limit(120s)
+  expect_as_modelled(Outing.in_tangle(seed, :km), seed)
 }

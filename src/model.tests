@@ -2,6 +2,7 @@
 // deeds, and works out each little cell of a path afresh from them.
 
 pub type Hiker = ann | bo | cy
+pub type Unit = m | km | mi
 
 // A path is known by the id of the deed that drew it. Points are counted in thousandths.
 pub data Spot { path: Int, point: Int }
@@ -135,7 +136,28 @@ pub fn View.stands(self, deed: Deed, verb: Verb, path: Int, cell: Int) -> Bool {
     )
 }
 
-data Listing { lines: List<Text> = [], segments: Int = 0, metres: Int = 0, is_broken: Bool = false }
+// In metres, or else in hundredths of the unit. What's left over goes up if it's half or more.
+fn Unit.count(self, metres: Int) -> Int {
+  step = match self {
+    :m => return metres
+    :km => 1_000_000
+    :mi => 1_609_344
+  }
+
+  metres * 100_000 / step + if 2 * (metres * 100_000 % step) >= step { 1 } else { 0 }
+}
+
+fn Unit.digits(self, count: Int) -> Text {
+  if self is :m { "{count}" } else { "{count / 100}.{(count % 100).zero_pad(2)}" }
+}
+
+data Listing {
+  unit: Unit = :m,
+  lines: List<Text> = [],
+  segments: Int = 0,
+  metres: Int = 0,
+  is_broken: Bool = false,
+}
 
 // Steps one cell at a time, and ends a segment at each junction.
 fn View.walk(self, edit listing: Listing, way: Way) {
@@ -174,7 +196,9 @@ fn View.add_segment(self, edit listing: Listing, path: Int, marks: [Int], is_det
     "{@labels(:path(path))[0]} {span_text(from, to)}{if is_detour { " (detour)" } else { "" }}"
   listing.segments += 1
   listing.metres += lengths.sum()
-  listing.lines.push("  {listing.segments}. {start} -> {end}, {lengths.sum()} m {way} on {ground}")
+  unit = listing.unit
+  length = "{unit.digits(unit.count(lengths.sum()))} {unit.name}"
+  listing.lines.push("  {listing.segments}. {start} -> {end}, {length} {way} on {ground}")
 
   deeds = @deeds
     .filter(deed => deed.act is :mark(_, marked) and marked.path == path)
@@ -186,7 +210,8 @@ fn View.add_segment(self, edit listing: Listing, path: Int, marks: [Int], is_det
         is_on = standing[i]
         if not is_on[first] or (first > 0 and is_on[first - 1]) { continue }
         last = first + (is_on[first..].find(false) else cells.size - first)
-        distance = "{lengths[..first].sum()} to {lengths[..last].sum()} m after {start}"
+        ends = [first, last].map(cell => unit.digits(unit.count(lengths[..cell].sum())))
+        distance = "{ends[0]} to {ends[1]} {unit.name} after {start}"
         place = "{distance}, at {span_text(marks[first], marks[last])}"
         listing.lines.push("       {label} {place}: t{deed.id} ({deed.hiker.name})")
         if verb is :remove { listing.is_broken = true }
@@ -211,15 +236,21 @@ pub fn View.title(self, naming: Naming) -> Text {
   "{naming.thing.kind().name} {@label(naming)} by {naming.hiker.name}"
 }
 
-pub fn View.entry(self, title: Str, ways: [Way]) -> Text {
-  var listing = Listing {}
-  for way in ways { @walk(edit listing, way) }
+// Each way is rounded by itself. A path's ways are its segments, and a route's are its legs.
+pub fn View.entry(self, title: Str, ways: [Way], unit: Unit) -> Text {
+  var listing = Listing { unit }, total = 0
+  for way in ways {
+    before = listing.metres
+    @walk(edit listing, way)
+    total += unit.count(listing.metres - before)
+  }
+
   state = if listing.is_broken { "BROKEN" } else { "continuous" }
-  "{title}: {listing.metres} m, {state}\n{listing.lines.join("\n")}\n"
+  "{title}: {unit.digits(total)} {unit.name}, {state}\n{listing.lines.join("\n")}\n"
 }
 
 // What `routes` or `paths` prints.
-pub fn View.listing(self, kind: Kind) -> Text {
+pub fn View.listing(self, kind: Kind, unit: Unit = :m) -> Text {
   var text = ""
   for naming in @namings(kind) {
     var title = @title(naming), ways = @ways(naming.thing)
@@ -229,7 +260,7 @@ pub fn View.listing(self, kind: Kind) -> Text {
       if ways.any(way => way.is_detour) { title.add(", rerouted by {deed.hiker.name}") }
     }
 
-    text.add(@entry(title, ways))
+    text.add(@entry(title, ways, unit))
   }
 
   if text.is_empty() { "no {kind.name}s\n" } else { text }

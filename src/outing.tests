@@ -1,7 +1,7 @@
 // Makes up a script in which three hikers draw and edit a network, and what it should print.
 import random { Rng }
 import ./bypass
-import ./model { Deed, Hiker, Kind, Thing, Verb, View }
+import ./model { Deed, Hiker, Kind, Thing, Unit, Verb, View }
 import ./wish { Turn, Wish, called }
 
 const max_metres = 40_000_000  // A script with a higher point or length is malformed.
@@ -9,6 +9,7 @@ const max_metres = 40_000_000  // A script with a higher point or length is malf
 pub const max_delay = 8  // The most ticks that a message may take when the script is played.
 
 pub type Outing {
+  pub readonly unit: Unit,
   rng: Rng,
   whim: Rng,  // Chooses the detours and reroutes.
   lines: List<Text> = ["devices ann bo cy"],
@@ -19,8 +20,8 @@ pub type Outing {
 }
 
 // Everyone starts with a loop round two paths, so that there's ground for their edits to clash on.
-pub fn Outing.new(seed: Int, steps: Int) -> Outing {
-  var outing = Outing { rng: random.new(seed), whim: random.stream(seed, 1) }
+pub fn Outing.new(seed: Int, steps: Int, unit: Unit = :m) -> Outing {
+  var outing = Outing { unit, rng: random.new(seed), whim: random.stream(seed, 1) }
   outing.attempt(:ann, :draw("east", "gate", "summit", 6))
   outing.attempt(:ann, :draw("west", "gate", "summit", 6))
   outing.attempt(:ann, :suggest("loop", "gate", [
@@ -40,8 +41,8 @@ pub fn Outing.new(seed: Int, steps: Int) -> Outing {
 
 // One hiker makes a tangle of very short paths, where detours are many and often tie. Then everyone
 // looks for detours and reroutes as they go on editing it.
-pub fn Outing.in_tangle(seed: Int) -> Outing {
-  var outing = Outing(seed, 0)
+pub fn Outing.in_tangle(seed: Int, unit: Unit = :m) -> Outing {
+  var outing = Outing(seed, 0, unit)
   for _ in 0..30 { outing.entangle(:ann) }
   outing.sync_without(:bo)
   outing.sync_without(:cy)
@@ -63,7 +64,7 @@ fn Outing.entangle(edit self, hiker: Hiker) {
 pub fn Outing.script(self) -> Text { @lines.join("\n") }
 
 pub fn Outing.output(self) -> Text {
-  "{@printed}-- routes on every device\n{View { deeds: @deeds }.listing(:route)}"
+  "{@printed}-- routes on every device\n{View { deeds: @deeds }.listing(:route, @unit)}"
 }
 
 fn Outing.step(edit self) {
@@ -126,7 +127,7 @@ pub fn Outing.hear(edit self, hiker: Hiker, has_arrived: fn(Deed) -> Bool) {
 fn Outing.look(edit self, hiker: Hiker, kind: Kind) {
   @lines.push("{hiker.name}: {kind.name}s")
   heading = "-- {kind.name}s on {hiker.name}'s device, at line {@lines.size}"
-  @printed.add("{heading}\n{@view(hiker).listing(kind)}\n")
+  @printed.add("{heading}\n{@view(hiker).listing(kind, @unit)}\n")
 }
 
 fn Outing.look_for_detour(edit self, hiker: Hiker) {
@@ -136,7 +137,8 @@ fn Outing.look_for_detour(edit self, hiker: Hiker) {
   route = called(view, :route, label) else return @refused.push(@lines.size)
   naming = view.namings(:route).first_where(known => known.thing == route) else panic("it's known")
   heading = "-- detour on {hiker.name}'s device, at line {@lines.size}"
-  @printed.add("{heading}\n{view.entry(view.title(naming), bypass.best_ways(view, route))}\n")
+  entry = view.entry(view.title(naming), bypass.best_ways(view, route), @unit)
+  @printed.add("{heading}\n{entry}\n")
 }
 
 pub fn Outing.reroute(edit self, hiker: Hiker) {

@@ -61,7 +61,16 @@ fn detoured_walks(atlas: Atlas) -> List<List<Leg>> {
   atlas.routes.names().map(route => detour.walk(atlas, route))
 }
 
-test "splits and reversals don't change which detours are chosen" (seed: Int) {
+// The first line of each route and of its detour, in each of the units.
+fn first_lines(atlas: Atlas) -> List<Text> {
+  Units.all.flat_map(units => {
+    detours = atlas.routes.names().map(route => report.detoured_route(atlas, route, units))
+    listings = report.routes(atlas, units) + detours.join("")
+    listings.lines().filter(line => line.starts_with("route ")).map(line => "{line}")
+  })
+}
+
+test "splits and reversals change no detour, and no route's printed length" (seed: Int) {
   set_time_limit(120s)
   var rng = random.new(seed), simulation = Simulation(["ann", "bo", "cy"], harsh, seed)
   for line in script.parse(Outing.in_tangle(seed).script()).lines {
@@ -71,12 +80,14 @@ test "splits and reversals don't change which detours are chosen" (seed: Int) {
   }
 
   atlas = copy simulation.device(0).atlas
-  before = detoured_walks(atlas)
+  (walks, lines) = (detoured_walks(atlas), first_lines(atlas))
   for i, name in atlas.trails.names() {
     (path, label) = (atlas.trails.at(name).path, atlas.trails.label(name))
     point = Offset(0.001) * rng.below(path.whole.high.units)
     if not path.has_junction(point) { simulation.record(0, :split(label, point, "cut{i}")) }
     if rng.chance(0.5) { simulation.record(0, :reverse(label, none)) }
-    expect detoured_walks(simulation.device(0).atlas) == before
+    expect detoured_walks(simulation.device(0).atlas) == walks
   }
+
+  expect first_lines(simulation.device(0).atlas) == lines
 }
