@@ -39,7 +39,7 @@ pub spec fn leg_length(atlas: Atlas, leg: Leg) -> Int {
 }
 
 pub fn measure(atlas: Atlas, leg: Leg) -> Int {
-  claim result == leg_length(atlas, leg)
+  claim result == leg_length(atlas, leg) and result >= 0
 
   atlas.trails.at(leg.path).path.survey.length(leg.span)
 }

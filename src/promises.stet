@@ -8,8 +8,10 @@ import ./itinerary { are_pieces_of, is_broken, is_true_to }
 import ./markings { shows }
 import ./merge { are_alike, have_same_edits }
 import ./path { Path }
+import ./report { rounded_length }
 import ./stamp { Stamp }
 import ./stretch { Point, Span, Stretch, is_walk_of }
+import ./units { Units }
 
 pub fn split_keeps_length(path: Path, point: Point, leg: Span) -> Bool {
   claim result
@@ -122,6 +124,24 @@ pub fn split_keeps_every_route(
       and is_broken(are) == is_broken(were)
       and every stage in are { is_true_to(atlas, stage) }
   )
+}
+
+// Nor does it change the length that a route's first line gives, in any units.
+pub fn split_keeps_printed_length(
+  atlas: Atlas,
+  stamp: Stamp,
+  place: Place,
+  word: Text,
+  route: Name,
+  units: Units,
+) -> ProofOnly<Bool> {
+  proved require every made in atlas.applied { made.stamp != stamp }
+  claim result
+
+  var after = copy atlas
+  after.apply(stamp, :split(place, word))
+  (were, are) = (atlas.routes.at(route).legs(), after.routes.at(route).legs())
+  proof_only(rounded_length(after, are, units) == rounded_length(atlas, were, units))
 }
 
 // After two hikers' splits have arrived, no route's segment runs through either.

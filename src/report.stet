@@ -19,7 +19,8 @@ fn route(atlas: Atlas, name: Name, units: Units) -> Text {
   // removed ground.
   claim atlas.routes.get(name) is some(found) and {
     legs = found.legs()
-    metres = legs.sum(leg => leg_length(atlas, leg))
+    total = rounded_length(atlas, legs, units)
+    length = if units is :m { "{total} m" } else { "{units.figure(total)} {units.name}" }
     state = if any leg in legs { uses_removed_ground(atlas, leg) } {
       "BROKEN"
     } else {
@@ -27,10 +28,8 @@ fn route(atlas: Atlas, name: Name, units: Units) -> Text {
     }
 
     credit = if found.rerouted_by() is some(hiker) { ", rerouted by {hiker}" } else { "" }
-    units != :m
-      or result.starts_with(
-        "route {atlas.routes.label(name)} by {name.author}{credit}: {metres} m, {state}\n"
-      )
+    title = "route {atlas.routes.label(name)} by {name.author}{credit}"
+    result.starts_with("{title}: {length}, {state}\n")
   }
 
   var title = route_title(atlas, name)
@@ -49,7 +48,15 @@ pub fn detoured_route(atlas: Atlas, name: Name, units: Units) -> Text {
 // Each leg is rounded whole, since a split would change the sum of its rounded segments. So this is
 // the sum of the printed segments unless a leg runs through a split.
 fn walk_length(atlas: Atlas, legs: [Leg], units: Units) -> Int {
+  claim result == rounded_length(atlas, legs, units)
+
   legs.sum(leg => units.round(itinerary.measure(atlas, leg)))
+}
+
+pub spec fn rounded_length(atlas: Atlas, legs: [Leg], units: Units) -> Int {
+  claim if units is :m { result == legs.sum(leg => leg_length(atlas, leg)) }
+
+  legs.sum(leg => units.nearest(leg_length(atlas, leg)))
 }
 
 fn route_title(atlas: Atlas, name: Name) -> Text {
