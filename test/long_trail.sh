@@ -22,3 +22,10 @@ awk 'BEGIN {
 test "$(grep -c '^route r.* by h4: 4200000 m, continuous$' routes.txt)" -eq 30
 test "$(grep -c ', 1050 m forward on trail ' routes.txt)" -eq 120000
 test "$(grep -c 'note 350 to 360 m after ' routes.txt)" -eq 120000
+
+# Each route is one leg, so it's rounded whole: 4,200 km, and not 4,000 times 0.65 mi.
+"$PROGRAM" trail.trails --units mi > routes.txt
+
+test "$(grep -c '^route r.* by h4: 2609.76 mi, continuous$' routes.txt)" -eq 30
+test "$(grep -c ', 0.65 mi forward on trail ' routes.txt)" -eq 120000
+test "$(grep -c 'note 0.22 to 0.22 mi after ' routes.txt)" -eq 120000
