@@ -5,9 +5,10 @@
 **In km or miles, should a route's first line always be the sum of its printed segments?** The ticket
 for `--units` asks for that, but it can't always hold together with rule 1. A route of 1010 m is
 1.01 km. Split in the middle, it has two segments of 0.51 km, so their sum would make it 1.02 km.
-Rule 1 is kept, so the first line still says 1.01 km. It differs from the sum only if a leg runs
-through a split. The other ways out are to let a split change the printed length, or to round some
-segments the wrong way so that they add up.
+Rule 1 is kept, so the first line still says 1.01 km. It differs from the sum only if a leg or a
+detour runs through a split, and then by about 0.005 for each segment at most. The other ways out
+are to let a split change the printed length, or to round some segments the wrong way so that they
+add up.
 
 ## Rules that must always hold
 

@@ -25,6 +25,25 @@ Numbers such as `400..800` are **permanent points**. A point is named by how man
 path it was when the path was first drawn, like a milepost, and no later edit renames it. `forward`
 and `backward` say whether the walker goes the way that the segment now runs.
 
+## Units
+
+`--units` takes `m` (the default), `km` or `mi`, and prints every distance in that unit:
+
+    route loop by ann: 1.93 mi, BROKEN
+      1. gate -> saddle, 0.25 mi forward on ridge 0..400
+      2. saddle -> summit, 0.50 mi forward on ridge 400..1200
+           BREAK 0.06 to 0.16 mi after saddle, at 500..650: washed out (cy)
+      3. summit -> gate, 1.18 mi forward on valley 1900..0
+
+Each distance is converted from its whole metres and rounded to the nearest hundredth, with a half
+going up. A mile is 1609.344 m. Permanent points, the words of notes and removals, and error messages
+stay as they are. Scripts still give lengths in metres, and detours are still chosen by metres.
+
+A first line gives the total of the segments that are printed below it, with one exception, since a
+split must never change a route's length. Where a route or a detour runs on through a split that its
+hiker didn't name as the end of a leg, the segments on both sides are added up before they're rounded.
+So a route of 1.01 km is still 1.01 km when it's been split into two segments of 0.51 km.
+
 ## Scripts
 
 A script is read from a file or from standard input. It begins with `devices ann bo cy`, and has one
@@ -87,7 +106,7 @@ among 15,000 paths take about ten seconds.
 
 The proofs cover every input, for calls that return. None says that the program can't panic.
 
-**Proved of routes** (in promises, itinerary, atlas and report):
+**Proved of routes** (in promises, itinerary, atlas, report and units):
 
 - A route's legs meet at junctions, and no later edit parts them. Only its own reroute changes the
   route, so no split or reversal moves a detour that's been chosen, or turns it round.
@@ -95,10 +114,11 @@ The proofs cover every input, for calls that return. None says that the program 
   just if the walk has a detour.
 - Its segments run end to end along just those legs, in their order and direction, and none runs
   through a split. So two splits both take effect, with no gap or overlap.
-- A split leaves each route's length alone, and each segment's `forward` or `backward`.
+- A split leaves each route's length alone, in any units, and each segment's `forward` or `backward`.
 - Each segment has a break on just the ground that's removed, and each note on just its own ground.
 - In `routes`, a route's first line gives the length of its legs, and says `BROKEN` just if one of
-  them uses removed ground.
+  them uses removed ground. In km or miles, that's the sum of the legs' rounded lengths.
+- Rounding gives the nearest hundredth of a kilometre or a mile, and a half goes up.
 
 **Proved of paths** (in layer, survey, path, request and merge):
 
@@ -142,7 +162,10 @@ removed, and nor does any part of a reroute.
   that a route takes the paths and directions that its hiker asked for.
 - That the detours are allowed ones, have the least change and win any tie, that just their segments
   are marked, and that a leg is left broken only if none clear it. So is that a split or a reversal
-  doesn't change which ones a new search chooses, and the text that `detour` prints.
+  doesn't change which ones a new search chooses or their rounded length, and the text that `detour`
+  prints.
+- Reading `--units`, writing a rounded distance with two decimals, and when a first line is the sum
+  of the rounded segments. So is that the units change nothing but how distances are printed.
 - That every route is printed, and that no break or note is listed twice.
 - Junctions' names, the words of notes and removals, the order of routes, breaks and notes, the
   distances to breaks and notes, all of `paths`, and the printed text after a route's first line.
@@ -154,7 +177,7 @@ and torn writes, and compare what's printed and which lines are refused with a s
 hikers draw paths while apart, start them at splits, make rings, suggest routes of several legs, clash
 over names, sync while a device is off, and go on editing in the middle of a sync. They also
 look for detours and reroute, in tangles of short paths where many walks tie. The model chooses by
-trying every allowed detour.
+trying every allowed detour. Some scripts are played in km or miles.
 
 ## Where things are
 
@@ -162,7 +185,7 @@ trying every allowed detour.
 |-|-|
 | stretch, layer, survey, locator, markings, path | One path: its points, lengths, splits, directions, removals and notes |
 | stamp, change, directory, route, atlas | Edits, and how they merge into a trail network |
-| request, itinerary, report | From a hiker's words to permanent points, and back |
+| request, itinerary, report, units | From a hiker's words to permanent points, and back |
 | park, search, detour | The best way round a route's breaks |
 | device, history, journal | The rules that each device follows to sync and to survive a crash |
 | network, disk, simulation | The simulated world and its faults |
