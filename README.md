@@ -104,73 +104,83 @@ among 15,000 paths take about ten seconds.
 
 ## What's proved, and what's tested
 
-The proofs cover every input, for calls that return. None says that the program can't panic.
+The proofs cover every input, but they stop short in three ways:
 
-**Proved of routes** (in promises, itinerary, atlas, report and units):
+- They're about the edits that a device has, and what it works out from them. Turning a script's line
+  into the right edit is mostly only tested. So is all that's printed, apart from each route's first
+  line in `routes` and the closing list.
+- They take one step of a device at a time. That every edit reaches every device in the end is only
+  tested.
+- They don't rule out a panic, or a call that never ends.
 
-- A route's legs meet at junctions, and no later edit parts them. Only its own reroute changes the
-  route, so no split or reversal moves a detour that's been chosen, or turns it round.
+**Proved of routes** (in promises, itinerary, atlas, report and units). A leg runs from one junction
+that the route's hiker named to the next.
+
+- A route's legs meet at junctions, and no later edit parts them.
+- Only a reroute changes which ground a route follows, or which way. That goes for its detours too.
 - A rerouted route is the whole walk of its latest reroute. Its first line names that reroute's hiker
-  just if the walk has a detour.
-- Its segments run end to end along just those legs, in their order and direction, and none runs
-  through a split. So two splits both take effect, with no gap or overlap.
-- A split leaves each route's length alone, in any units, and each segment's `forward` or `backward`.
+  just if some of the walk is marked as a detour.
+- A route's segments cover its ground end to end, in order and in its direction, and none runs through
+  a split. So two splits both take effect, with no gap or overlap.
 - Each segment has a break on just the ground that's removed, and each note on just its own ground.
-- In `routes`, a route's first line gives the length of its legs, and says `BROKEN` just if one of
-  them uses removed ground. In km or miles, that's the sum of the legs' rounded lengths.
+- A route's first line gives its length, and says `BROKEN` just if it uses removed ground. In km or
+  miles, the length is the sum of its legs or their detoured parts, each rounded by itself. That can
+  differ from the sum of the printed segments (see [Units](#units)).
+- A split never changes that length, in any units, or whether some ground is walked `forward` or
+  `backward`.
 - Rounding gives the nearest hundredth of a kilometre or a mile, and a half goes up.
 
 **Proved of paths** (in layer, survey, path, request and merge):
 
-- Each bit of a path has one length and one direction, which come from the latest edit there. No
-  segment runs both ways, and no length is negative.
+- Each bit of a path has one length, from the latest redraw there if any, and one direction, from the
+  latest reversal there if any. No segment runs both ways, and no length is negative.
 - A redrawn stretch gets its new length, spread evenly, except where a later redraw overlaps it. The
   rest of the path keeps its own.
-- A reversal asks for all of its stretch to be turned round, and nothing else. It changes no walk's
-  segments, lengths, breaks or notes.
+- A reversal turns all of its stretch round from the way that its device had it, except where a later
+  reversal overlaps it. It turns nothing else, and changes no walk's segments, lengths, breaks or notes.
 - A restoration lifts the removals that its device had on its stretch, just there, and no others.
 - Devices that have the same edits, in any order, have the same routes, and the same paths with the
   same ends, splits, lengths, directions, removed ground and noted ground.
 
-**Proved of each step that a device takes** (in device, history, ledger, journal and durability):
+**Proved of each step that a device takes** (in device, history, ledger, journal and durability). To
+sync, a device sends another a summary of the edits that it has, and that one answers.
 
-- It applies no edit twice, however late or often a message comes.
-- It applies an edit only after all that the edit's author had seen, if it and the sender had kept to
-  that so far. A new edit keeps to it too, if its device still has all of its own earlier ones.
-- It answers a summary with at least one edit that's lacking, if it has any. A device that gets the
-  answer takes all that's new in it, unless its save fails or it lacks what that summary listed.
-- It changes only after its disk has confirmed a write, and all that it has is then on that disk.
-- A restart gives back every saved edit, in order, whatever a torn write has left after them.
+- A device applies no edit twice, however late or often a message comes.
+- It applies an edit only after all those that the edit's author had seen. The proof assumes that it
+  and the sender have done so up to now, and that a device hasn't lost any of its own edits.
+- If it has edits that a summary lacks, it answers with at least one of them.
+- It takes all the new edits in an answer, unless its save fails or it no longer has all that its
+  summary listed.
+- When it makes or receives an edit, it uses it only after its disk has confirmed the save. So all
+  that it has is on that disk.
+- A restart gives back every saved edit, in order, whatever an unfinished save has left after them.
 - A save that's cut short, with or without zeros in place of the rest, leaves all of its edits just as
   they were made, or none of them. Those are the only ways in which the simulated disk fails.
 
-These steps aren't joined into one proof about a whole run.
-
 **Checked on every run,** by a panic: that a route, a reroute or a reversal arrives after its paths
-and junctions, that a route's legs meet as it arrives, that a journal has no edit twice, and that all
-devices end up printing the same routes.
+and junctions, that a route's legs meet as it arrives, that a device's disk has no edit twice, and that
+all devices end up printing the same routes.
 
-The search's answer for each leg is checked on every call too. From that check it's proved (in detour
-and request) that a detoured walk has no gap, reaches each junction that its hiker named, in order,
-and leaves each unbroken leg as it is. Its detours use no ground that the choosing device knew was
-removed, and nor does any part of a reroute.
+The search for detours isn't proved, but its answer for each leg is checked on every call, by a panic.
+From that check it's proved (in detour and request) that a detoured walk has no gap, reaches each
+junction that its hiker named, in order, and leaves each unbroken leg as it is. Its detours use no
+ground that the choosing device knew was removed, and nor does any part of a reroute.
 
 **Only tested:**
 
-- Reading a script, finding what a name means, and which lines are accepted or refused. That
-  includes that a split, redraw, removal or note is made at the place that its hiker asked for, and
-  that a route takes the paths and directions that its hiker asked for.
+- Reading a script and its options, finding what a name means, and which lines are accepted or refused.
+- That an edit is what its hiker asked for: a new path's ends and length, a redraw's length, the place
+  of a split, redraw, removal or note, and a route's paths and directions.
 - That the detours are allowed ones, have the least change and win any tie, that just their segments
-  are marked, and that a leg is left broken only if none clear it. So is that a split or a reversal
-  doesn't change which ones a new search chooses or their rounded length, and the text that `detour`
-  prints.
-- Reading `--units`, writing a rounded distance with two decimals, and when a first line is the sum
-  of the rounded segments. So is that the units change nothing but how distances are printed.
-- That every route is printed, and that no break or note is listed twice.
-- Junctions' names, the words of notes and removals, the order of routes, breaks and notes, the
-  distances to breaks and notes, all of `paths`, and the printed text after a route's first line.
-- The simulation, a hiker's repeating of an edit that a crash interrupted, and that every edit does
-  reach every device in the end.
+  are marked, and that a leg is left broken only if none clear it.
+- That a split or a reversal doesn't change which detours a new search chooses, or their rounded length.
+- What's printed: all of `paths` and `detour`, and all of a route below its first line. That includes
+  names, words, order and the distances to breaks and notes, and that nothing is left out or listed
+  twice.
+- That a rounded distance is written rightly with two decimals, even on a route's first line, that a
+  first line is the sum of the segments where [Units](#units) says so, and that the units change nothing
+  else.
+- The simulation, and a hiker's repeating of an edit that a crash interrupted.
 
 The main tests play generated scripts through lost, repeated and late messages, partitions, crashes
 and torn writes, and compare what's printed and which lines are refused with a separate model. Their
