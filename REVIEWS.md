@@ -63,3 +63,64 @@ These follow README.md and NOTES.md, but could hurt or surprise a hiker.
    ann's extra 800 m is gone.
 4. **A left-to-right or right-to-left mark (U+200E, U+200F) in a note makes the whole script wrong,**
    as "a control character". They're invisible, and can come with pasted Hebrew or Arabic.
+
+## 2027-01-07, a second review, of 0481d4c
+
+The code is as it was in the review above, whose bugs are still open. I found no wrong answer, lost
+edit or panic. One kind of small script takes minutes, if it has well over a hundred hikers.
+
+### What I tried
+
+- Both tickets' promises that old scripts print what they did. 3,000 random scripts against a build
+  from before `--units`, and 3,000 against one from before detours, with various faults. The output,
+  errors, fault counts and exit codes were the same. In km or miles, only the distances changed.
+- Detours in 1,500 larger parks, with legs of up to 60 segments, rings and many ties. The change and
+  the walk's length always matched a separate search from each junction of the leg.
+- 9,000 scripts with a character or two changed. Each control, space and format character below
+  U+10000, alone on a line, at either end of one, and between two words. Emoji and joiners in notes.
+- Many hikers making the same edit, or using the same names. One stretch removed and restored 25,000
+  times, 1,000 reversals of a path of 4,000 segments, 1,500 reroutes, and a junction inside each of
+  5,000 washouts. `--delay 1000`, and syncs with nearly every device off.
+
+### Bug
+
+1. **It takes minutes when many hikers make the same junction and give it the same name.** Each of
+   200 hikers splits the ridge at the saddle before hearing from the others, and suggests a route over
+   it. That's 401 edits, and 601 lines of output.
+
+       crowd() { awk -v n=$1 'BEGIN {
+         printf "devices"; for (i = 0; i < n; i++) printf " h" i
+         print "\nh0: draw ridge gate summit 1200\nsync"
+         for (i = 0; i < n; i++) print "h" i ": split ridge 400 saddle\nh" i ": suggest r" i " gate ridge summit"
+       }'; }
+       crowd 200 | tmp/main
+
+   It should take seconds at most. If h0 makes the split alone and syncs, the same 200 devices print
+   the same routes in 0.3 s. If each hiker gives the junction a different name, they take 3.6 s. But
+   with one name it took **4 minutes**, and doubling the hikers multiplies the time by about 15.
+   Turning the faults off doesn't help. The times are from `stet build`, with up to four runs at once
+   on four cores.
+
+   | Hikers | 30 | 50 | 100 | 150 | 200 |
+   |-|-|-|-|-|-|
+   | Time | 0.2 s | 1.1 s | 16 s | 84 s | 247 s |
+
+The earlier review's second bug also shows within README.md's "ten thousand edits take a few seconds".
+If all five hikers report the closure, and not just h0, `reopen` takes 35 s for 10,000.
+
+### For the owner to decide
+
+These follow README.md and NOTES.md, but could hurt or surprise a hiker.
+
+1. **Redrawing a path at the length that it already has can move its junctions.** After
+   `draw p a b 1200`, `split p 400 s` and `redraw p 0..400 900`, `paths` shows 900 m and 800 m, or
+   1700 m in all. A hiker who confirms that with `redraw p 0..1200 1700` makes them 566 m and 1134 m.
+   So a route from `a` to `s` loses 334 m without warning, although that hiker had seen the 900 m.
+2. **A junction can't be typed as it's printed.** If ann and bo split a path at one point as `gap` and
+   `saddle`, routes show `gap/saddle`. But `suggest s a p gap/saddle` is refused with "no junction is
+   called gap/saddle". Only `gap` or `saddle` works, and the message doesn't say so.
+3. **A sync gives up sooner when most devices are off,** and the closing routes are then not printed.
+   With 30 devices, 28 of them crashed, 1,000 draws and `--loss 90`, `sync` ended with exit code 3 for
+   four seeds of five. If only the other two devices are listed, it finished for all five.
+4. **README.md gives times for five devices only.** 10,000 draws take 46 s and 1.9 GB on 100 devices.
+   On 200 they take 65 s and 3.7 GB, even with `--crash 0`.
