@@ -16,7 +16,11 @@ pub type Atlas {
   pub readonly junctions: Directory<Place> = Directory(),
   pub readonly routes: Directory<Route> = Directory(),
   // Hikers who split a path at the same point have made one junction, which has each one's name.
+  // The names are in order.
   junction_names: Map<Place, List<Name>> = Map(),
+  // The words that have been given to different junctions. Hikers who split a path at the same
+  // point may well choose the same word for it too, and then that word isn't ambiguous.
+  ambiguous_words: Set<Text> = Set(),
   pub readonly applied: ProofOnly<List<Edit>> = proof_only([]),
 }
   // Each path is what its edits make it, whatever order they came in.
@@ -215,8 +219,13 @@ fn Atlas.attach(edit self, end: End, tip: Place) -> Place {
 }
 
 fn Atlas.name_junction(edit self, name: Name, place: Place) {
+  if @junctions.any_match(name.word) is some(other) and other != place {
+    @ambiguous_words.add(name.word)
+  }
+
   @junctions.add(name, place)
-  @junction_names.get_or_insert(place, []).push(name)
+  edit names = @junction_names.get_or_insert(place, [])
+  names.insert(names.partition_point(known => known < name), name)
 }
 
 pub fn Atlas.junction_at(self, path: Name, point: Point) -> Place? {
@@ -244,19 +253,20 @@ pub fn Atlas.points_at(self, path: Name, junction: Place) -> List<Point> {
   points
 }
 
-// The junction that a label means, if it means just one. Hikers who split a path at the same point
-// may well choose the same word for it too, and then that word isn't ambiguous.
+// The junction that a label means, if it means just one.
 pub fn Atlas.junction_called(self, label: Str) -> Place? {
-  places = @junctions.matches(label).map(name => @junctions.at(name))
-  first = try places.first()
-  if places.all(place => place == first) { first } else { none }
+  if @ambiguous_words.has(label) { none } else { try @junctions.any_match(label) }
 }
 
 pub fn Atlas.junction_label(self, junction: Place) -> Text {
-  var labels = @junction_names[junction].sorted().map(name => {
-    if @junction_called(name.word) == junction { name.word } else { @junctions.label(name) }
-  })
+  var labels = List<Text>()
+  for alike in @junction_names[junction].chunks_by(name => name.word[..]) {
+    if @ambiguous_words.has(alike[0].word) {
+      for name in alike { labels.push(@junctions.label(name)) }
+    } else {
+      labels.push(alike[0].word)
+    }
+  }
 
-  labels.dedup()
   labels.join("/")
 }

@@ -40,6 +40,13 @@ pub fn Directory.matches<T>(self, label: Str) -> List<Name> {
   authors.sorted().map(author => Name { word, author })
 }
 
+// One of the things that `label` could mean. It takes no longer if there are many.
+pub fn Directory.any_match<T>(self, label: Str) -> read T? {
+  (word, wanted) = label.cut('@')
+  by_author = try @by_word.get(word)
+  if wanted is some(author) { by_author.get(author) } else { by_author.value_at(0) }
+}
+
 // The shortest label that means just this name.
 pub fn Directory.label<T>(self, name: Name) -> Text {
   if @by_word[name.word].size == 1 { name.word } else { "{name.word}@{name.author}" }
@@ -60,4 +67,6 @@ test "a word needs its author only when two hikers have used it" {
   expect directory.label(bos) == "lake@bo" and directory.matches("lake") == [anns, bos]
   expect directory.matches("lake@ann") == [anns] and directory.at(anns) == 2
   expect directory.matches("lake@cy") == [] and directory.matches("pond") == []
+  expect directory.any_match("lake") is some(1 | 2) and directory.any_match("lake@ann") == 2
+  expect directory.any_match(each("lake@cy", "lake@", "pond")) is none
 }
