@@ -2,13 +2,14 @@
 // later stamp wins, so the order in which they arrive doesn't matter.
 part proofs/layer
 
+import ./block_list { BlockList, Position }
 import ./stamp { Stamp }
 import ./stretch { Point, Stretch }
 
 pub data Patch<T> { stretch: Stretch, stamp: Stamp, value: T }
 
-pub type Layer<T> { pub readonly patches: List<Patch<T>> }
-  claim @patches.size > 0 and is_row(@patches)
+pub type Layer<T> { pub readonly patches: BlockList<Patch<T>> }
+  claim @patches.items.size > 0 and is_row(@patches.items)
 
 // Whether the patches are in rising order, with no gap or overlap.
 pub spec fn is_row<T>(patches: [Patch<T>]) -> Bool {
@@ -20,11 +21,12 @@ pub spec fn is_row<T>(patches: [Patch<T>]) -> Bool {
 
 // Whether the layer begins and ends where `whole` does, and so covers it exactly once.
 pub spec fn Layer.spans<T>(self, whole: Stretch) -> Bool {
-  @patches[0].stretch.low == whole.low and @patches[@patches.size - 1].stretch.high == whole.high
+  row = @patches.items
+  row[0].stretch.low == whole.low and row[row.size - 1].stretch.high == whole.high
 }
 
 // The stamp and the value that are on top at this ground. It's none past the path's end.
-pub spec fn Layer.top<T>(self, ground: Point) -> (Stamp, T)? { top_of(@patches, ground) }
+pub spec fn Layer.top<T>(self, ground: Point) -> (Stamp, T)? { top_of(@patches.items, ground) }
 
 spec fn top_of<T>(patches: [Patch<T>], ground: Point) -> (Stamp, T)? {
   last = try patches.last()
@@ -49,27 +51,36 @@ pub spec fn covered<T>(top: (Stamp, T)?, stamp: Stamp, given: T?) -> (Stamp, T)?
 
 // `base` has to cover the whole path.
 pub fn Layer.new<T>(take base: Patch<T>) -> Layer<T> {
-  claim identical(result.patches, [old base])
+  claim identical(result.patches.items, [old base])
 
-  Layer { patches: [base] }
+  Layer { patches: BlockList([base]) }
+}
+
+// Whether the patches from `first` up to `end` are just those that have ground in common with
+// `stretch`.
+pub spec fn are_over<T>(row: [Patch<T>], first: Int, end: Int, stretch: Stretch) -> Bool {
+  0 <= first <= end <= row.size and every i, patch in row {
+    (i < first) == (patch.stretch.high <= stretch.low)
+      and (i < end) == (patch.stretch.low < stretch.high)
+  }
 }
 
 // The patches that have ground in common with `stretch`, as a range of positions.
-pub fn Layer.positions(self, stretch: Stretch) -> (Int, Int) {
-  claim 0 <= result.0 <= result.1 <= @patches.size
-  claim every i, patch in @patches {
-    (i < result.0) == (patch.stretch.high <= stretch.low)
-      and (i < result.1) == (patch.stretch.low < stretch.high)
-  }
+pub fn Layer.positions(self, stretch: Stretch) -> (Position, Position) {
+  claim @patches.index(result.0) is some(first)
+    and @patches.index(result.1) is some(end)
+    and are_over(@patches.items, first, end, stretch)
 
-  first = @patches.partition_point(patch => patch.stretch.high <= stretch.low)
-  (first, first + @patches[first..].partition_point(patch => patch.stretch.low < stretch.high))
+  (
+    @patches.partition_point(patch => patch.stretch.high <= stretch.low),
+    @patches.partition_point(patch => patch.stretch.low < stretch.high),
+  )
 }
 
 // The patches that have ground in common with `stretch`.
-pub fn Layer.over(self, stretch: Stretch) -> [Patch<T>] {
-  (first, end) = @positions(stretch)
-  @patches[first..end]
+pub fn Layer.over(self, stretch: Stretch) -> List<read Patch<T>> {
+  (start, end) = @positions(stretch)
+  @patches.between(start, end)
 }
 
 // Lays `new` under whatever is later than it, and over the rest.
@@ -80,24 +91,31 @@ pub fn Layer.paint<T: Copy + Owned + Equal>(edit self, new: Patch<T>) {
     @top(ground) == repainted((old self).top(ground), new, ground)
   }
 
-  (first, end) = @positions(new.stretch)
+  (start, end) = @positions(new.stretch)
+  under = @patches.between(start, end)
   var painted = List<Patch<T>>()
-  for i in first..end {
-    invariant is_row(painted) and (painted.size == 0) == (i == first)
-    invariant if i > first {
-      painted[0].stretch.low == @patches[first].stretch.low
-        and painted[painted.size - 1].stretch.high == @patches[i - 1].stretch.high
+  for i, patch in under {
+    invariant is_row(painted) and (painted.size == 0) == (i == 0)
+    invariant if i > 0 {
+      painted[0].stretch.low == under[0].stretch.low
+        and painted[painted.size - 1].stretch.high == under[i - 1].stretch.high
     }
 
     invariant every ground: Point {
-      top_of(painted, ground) == repainted(top_of(@patches[first..i], ground), new, ground)
+      top_of(painted, ground) == repainted(top_of(under[..i], ground), new, ground)
     }
 
-    add_painted(edit painted, @patches[i], new)
+    add_painted(edit painted, patch, new)
   }
 
-  proof splice(@patches, first, end, painted, new)
-  @patches.replace_range(first, end, painted)
+  proof splice(
+    @patches.items,
+    @patches.index(start) else 0,
+    @patches.index(end) else 0,
+    painted,
+    new,
+  )
+  @patches.replace_range(start, end, painted)
 }
 
 // Adds what `patch` becomes when `new` is painted on it.
@@ -153,12 +171,12 @@ fn add<T: Copy + Owned + Equal>(edit row: List<Patch<T>>, patch: Patch<T>) {
 // Each bit of the path's ground is in exactly one patch, and no other ground is in any.
 pub proof fn covers_once<T>(layer: Layer<T>, whole: Stretch, ground: Point) {
   require layer.spans(whole)
-  claim layer.patches.count(patch => patch.stretch.covers(ground))
+  claim layer.patches.items.count(patch => patch.stretch.covers(ground))
     == if whole.covers(ground) { 1 } else { 0 }
   claim (layer.top(ground) is not none) == whole.covers(ground)
 
-  row_covers_once(layer.patches, ground)
-  top_is_covered(layer.patches, ground)
+  row_covers_once(layer.patches.items, ground)
+  top_is_covered(layer.patches.items, ground)
 }
 
 // What's on top at this ground once each of `news` has been painted, in that order.

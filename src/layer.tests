@@ -8,7 +8,7 @@ test "a patch is cut by a later one, and joined up over the earlier ones" {
     layer.paint(new)
   }
 
-  expect layer.patches == [
+  expect layer.patches.list() == [
     patch(0, 1, 1, true),
     patch(1, 5, 3, false),
     patch(5, 6, 4, true),
@@ -20,5 +20,5 @@ test "a patch is cut by a later one, and joined up over the earlier ones" {
 test "patches with one stamp keep their own values" {
   var layer = Layer.new(patch(0, 10, 1, true))
   layer.paint(patch(4, 10, 1, false))
-  expect layer.patches == [patch(0, 4, 1, true), patch(4, 10, 1, false)]
+  expect layer.patches.list() == [patch(0, 4, 1, true), patch(4, 10, 1, false)]
 }

@@ -108,7 +108,7 @@ fn metres_on(patch: Patch<Drawing>, stretch: Stretch) -> Int {
 
 // How far `point` is from the path's point 0.
 spec fn Survey.position(self, point: Point) -> Int {
-  @drawings.patches.sum(patch => metres_before(patch, point))
+  @drawings.patches.items.sum(patch => metres_before(patch, point))
 }
 
 pub spec fn Survey.exact_length(self, span: Span) -> Int {
@@ -124,7 +124,9 @@ pub fn Survey.length(self, span: Span) -> Int {
 
   stretch = span.stretch()
   spec overlapping = @drawings.positions(stretch)
-  proof only_overlaps_count(@drawings.patches, overlapping.0, overlapping.1, stretch)
+  spec first = @drawings.patches.index(overlapping.0) else 0
+  spec end = @drawings.patches.index(overlapping.1) else 0
+  proof only_overlaps_count(@drawings.patches.items, first, end, stretch)
   @drawings.over(stretch).sum(patch => metres_on(patch, stretch))
 }
 

@@ -54,5 +54,5 @@ test "the order in which redraws arrive doesn't matter" (redraws: List<Redraw>) 
     backward.redraw(stamp(i + 1), drawing(Offset(redraw.low), Offset(redraw.high), redraw.metres))
   }
 
-  expect forward.drawings.patches == backward.drawings.patches
+  expect forward.drawings.patches.list() == backward.drawings.patches.list()
 }

@@ -10,14 +10,14 @@ proof fn row_covers_once<T>(row: [Patch<T>], ground: Point) {
 }
 
 pub proof fn top_is_its_patch<T>(layer: Layer<T>, ground: Point) {
-  claim every patch in layer.patches {
+  claim every patch in layer.patches.items {
     if patch.stretch.covers(ground) { identical(layer.top(ground), (patch.stamp, patch.value)) }
   }
 
   claim (layer.top(ground) is none)
-    == every patch in layer.patches { not patch.stretch.covers(ground) }
+    == every patch in layer.patches.items { not patch.stretch.covers(ground) }
 
-  top_of_row(layer.patches, ground)
+  top_of_row(layer.patches.items, ground)
 }
 
 proof fn top_of_row<T>(row: [Patch<T>], ground: Point) {

@@ -40,7 +40,7 @@ proof fn one_step(survey: Survey, ground: Point) {
     == if survey.drawings.top(ground) is some((_, drawing)) { drawing.step(ground) } else { 0 }
 
   top_is_its_patch(survey.drawings, ground)
-  step_in_row(survey.drawings.patches, ground)
+  step_in_row(survey.drawings.patches.items, ground)
 }
 
 proof fn step_in_row(row: [Patch<Drawing>], ground: Point) {
