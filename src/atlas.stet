@@ -65,7 +65,7 @@ pub spec fn junction_on(trails: Directory<Trail>, path: Name, point: Point) -> P
   trail = try trails.get(path)
   if point == trail.path.whole.low { return trail.start }
   if point == trail.path.whole.high { return trail.end }
-  if trail.path.splits.has(point) { Place { path, point } } else { none }
+  if trail.path.splits.items.has(point) { Place { path, point } } else { none }
 }
 
 // Whether the leg is on a known path, and runs between two of its junctions.
@@ -90,8 +90,8 @@ pub spec fn is_split_of(after: Trail?, before: Trail?, name: Name, place: Place)
   was = before else return after is none
   now = after else return false
   now.path.differs_only_in_splits(was.path) and every point: Point {
-    now.path.splits.has(point)
-      == (was.path.splits.has(point) or place == Place { path: name, point })
+    now.path.splits.items.has(point)
+      == (was.path.splits.items.has(point) or place == Place { path: name, point })
   }
 }
 

@@ -40,7 +40,7 @@ test "two splits at one point make one junction with both names" {
   var atlas = atlas_with_ridge()
   atlas.split_ridge("cy", 400, "saddle")
   atlas.split_ridge("bo", 400, "gap")
-  expect atlas.trails.at(ridge).path.splits == [400]
+  expect atlas.trails.at(ridge).path.splits.list() == [400]
   expect atlas.label_at(ridge, 400) == "gap/saddle"
 }
 

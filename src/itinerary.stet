@@ -53,7 +53,7 @@ pub spec fn uses_removed_ground(atlas: Atlas, leg: Leg) -> Bool {
 pub spec fn is_true_to(atlas: Atlas, stage: Stage) -> Bool {
   trail = atlas.trails.get(stage.path) else return false
   span = stage.segment.span
-  (every split in trail.path.splits { not span.passes(split) })
+  (every split in trail.path.splits.items { not span.passes(split) })
     and stage.segment.metres == trail.path.survey.exact_length(span)
     and trail.path.is_marked_rightly(stage.segment)
     and every ground: Point {

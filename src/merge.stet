@@ -135,7 +135,7 @@ pub spec fn is_merge_of(path: Path, name: Name, edits: [Edit]) -> Bool {
 
 spec fn has_its_splits(path: Path, name: Name, edits: [Edit]) -> Bool {
   every point: Point {
-    path.splits.has(point) == any made in edits { splits(made, name, point) }
+    path.splits.items.has(point) == any made in edits { splits(made, name, point) }
   }
 }
 
@@ -187,7 +187,7 @@ pub spec fn have_same_edits(a: [Edit], b: [Edit]) -> Bool {
 // Whether the paths have the same splits, lengths, directions, removals and notes.
 pub spec fn are_alike(a: Path, b: Path) -> Bool {
   a.whole == b.whole
-    and a.splits == b.splits
+    and a.splits.items == b.splits.items
     and (every span: Span { a.survey.exact_length(span) == b.survey.exact_length(span) })
     and (every ground: Point { a.rises_at(ground) == b.rises_at(ground) })
     and every stamp: Stamp, ground: Point {

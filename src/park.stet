@@ -27,7 +27,7 @@ fn Park.add_path(edit self, atlas: Atlas, number: Int, name: Name) {
   path = atlas.trails.at(name).path
   var downward = List<(Int, Exit)>()
   var low = @add_junction(place_of(atlas, name, path.whole.low))
-  for span in path.whole.toward(true).cut(path.splits) {
+  for span in path.whole.toward(true).cut(path.splits.list()) {
     high = @add_junction(place_of(atlas, name, span.to))
     if path.is_open(span) {
       up = Exit { path: number, span, metres: path.survey.length(span), to: high }

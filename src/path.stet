@@ -2,6 +2,7 @@
 // segments, which are worked out afresh whenever someone looks.
 part proofs/path
 
+import ./block_list { BlockList }
 import ./layer { Layer, Patch, covered, covers_once, repainted, top_is_its_patch }
 import ./markings { Markings, Sighting, shows }
 import ./stamp { Stamp }
@@ -10,20 +11,20 @@ import ./survey { Drawing, Metres, Survey, lengths_add_up }
 
 pub type Path {
   pub readonly whole: Stretch,
-  pub readonly splits: List<Point> = [],
+  pub readonly splits: BlockList<Point> = BlockList([]),
   pub readonly survey: Survey,
   // Whether each part now runs from its low point to its high one.
   pub readonly runs_upward: Layer<Bool>,
   pub readonly removals: Markings = Markings(),
   pub readonly notes: Markings = Markings(),
 }
-  claim every j in 0..@splits.size {
-    every i in 0..j { @splits[i] < @splits[j] }
+  claim every j in 0..@splits.items.size {
+    every i in 0..j { @splits.items[i] < @splits.items[j] }
   }
   claim @whole.low == 0 and @survey.drawings.spans(@whole) and @runs_upward.spans(@whole)
   // The path changes direction only at its splits, so no segment runs both ways.
   claim every point: Point {
-    if @whole.low < point < @whole.high and not @splits.has(point) {
+    if @whole.low < point < @whole.high and not @splits.items.has(point) {
       @runs_upward.top(point - 0.001) == @runs_upward.top(point)
     }
   }
@@ -34,7 +35,7 @@ pub data Segment { span: Span, metres: Int, breaks: List<Sighting>, notes: List<
 // Whether the path is just as it was drawn.
 pub spec fn Path.is_fresh(self, stamp: Stamp, metres: Metres) -> Bool {
   @whole.high == Offset(metres)
-    and @splits.is_empty()
+    and @splits.items.is_empty()
     and (every ground: Point {
       if @whole.covers(ground) {
         @survey.drawings.top(ground) == (stamp, Drawing { stretch: @whole, metres })
@@ -70,20 +71,20 @@ pub spec fn Path.differs_only_in_splits(self, other: Path) -> Bool {
 
 pub fn Path.split(edit self, point: Point) {
   claim every other: Point {
-    @splits.has(other) == (other == point or (old @splits).has(other))
+    @splits.items.has(other) == (other == point or (old @splits.items).has(other))
   }
 
   claim identical(self, Path { ..old self, splits: @splits })
 
   at = @splits.partition_point(split => split < point)
-  if @splits.get(at) != point { @splits.insert(at, point) }
+  if @splits.get(at) != point { @splits.replace_range(at, at, [point]) }
 }
 
 pub fn Path.redraw(edit self, stamp: Stamp, drawing: Drawing) { @survey.redraw(stamp, drawing) }
 
 // Whether `point` is one of the path's ends or splits.
 pub fn Path.has_junction(self, point: Point) -> Bool {
-  claim result == (point == @whole.low or point == @whole.high or @splits.has(point))
+  claim result == (point == @whole.low or point == @whole.high or @splits.items.has(point))
 
   point == @whole.low
     or point == @whole.high
@@ -199,7 +200,8 @@ pub fn Path.orient(edit self, stamp: Stamp, spans: [Span]) {
 
 // Whether a segment's span goes the way that the segment itself now runs.
 pub fn Path.is_forward(self, span: Span) -> Bool {
-  claim if @whole.includes(span.stretch()) and every split in @splits { not span.passes(split) } {
+  claim if @whole.includes(span.stretch())
+      and every split in @splits.items { not span.passes(split) } {
     every ground: Point {
       if span.stretch().covers(ground) { result == (@rises_at(ground) == span.is_rising()) }
     }
@@ -208,7 +210,7 @@ pub fn Path.is_forward(self, span: Span) -> Bool {
   proof top_is_its_patch(@runs_upward, span.stretch().low)
   prove every ground: Point {
     if @whole.includes(span.stretch())
-        and (every split in @splits { not span.passes(split) })
+        and (every split in @splits.items { not span.passes(split) })
         and span.stretch().covers(ground) {
       @rises_at(ground) == @rises_at(span.stretch().low)
     }
@@ -266,15 +268,16 @@ fn Path.segment(self, span: Span) -> Segment {
 }
 
 // The splits that the span passes.
-fn Path.splits_on(self, span: Span) -> [Point] {
+fn Path.splits_on(self, span: Span) -> List<Point> {
   claim result.is_sorted()
   claim every point: Point {
-    result.has(point) == (@splits.has(point) and span.passes(point))
+    result.has(point) == (@splits.items.has(point) and span.passes(point))
   }
 
   Stretch { low, high } = span.stretch()
-  below = @splits[..@splits.partition_point(split => split < high)]
-  below[below.partition_point(split => split <= low)..]
+  start = @splits.partition_point(split => split <= low)
+  end = @splits.partition_point(split => split < high)
+  @splits.between(start, end).map(split => copy split)
 }
 
 // Translates a span into the segments that someone who walks it now would follow.
@@ -285,11 +288,11 @@ pub fn Path.walk(self, span: Span) -> List<Segment> {
   }
 
   claim every segment in result {
-    every split in @splits { not segment.span.passes(split) }
+    every split in @splits.items { not segment.span.passes(split) }
   }
 
   claim every segment in result {
-    (segment.span.to == span.to or @splits.has(segment.span.to))
+    (segment.span.to == span.to or @splits.items.has(segment.span.to))
       and segment.metres == @survey.exact_length(segment.span)
   }
 
@@ -323,5 +326,7 @@ pub fn Path.walk(self, span: Span) -> List<Segment> {
 
 // All of the path's segments, from its point 0 upward, each in the direction that it now runs.
 pub fn Path.segments(self) -> List<Segment> {
-  @whole.toward(true).cut(@splits).map(span => @segment(span.stretch().toward(@is_forward(span))))
+  @whole.toward(true)
+    .cut(@splits.list())
+    .map(span => @segment(span.stretch().toward(@is_forward(span))))
 }

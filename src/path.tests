@@ -8,7 +8,7 @@ test "two splits both take effect, in either order" {
   var path = Path(stamp(1), 1000)
   points: List<Point> = each([700, 400], [400, 700], [400, 700, 400])
   for point in points { path.split(point) }
-  expect path.splits == [400, 700]
+  expect path.splits.list() == [400, 700]
   expect path.legs(0, 1000) == [(0, 400, 400), (400, 700, 300), (700, 1000, 300)]
   expect path.legs(1000, 400) == [(1000, 700, 300), (700, 400, 300)]
 }

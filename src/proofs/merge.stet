@@ -5,7 +5,7 @@ part of merge
 pub spec fn is_step(now: Path, was: Path, name: Name, new: Edit) -> Bool {
   now.whole == was.whole
     and (every point: Point {
-      now.splits.has(point) == (was.splits.has(point) or splits(new, name, point))
+      now.splits.items.has(point) == (was.splits.items.has(point) or splits(new, name, point))
     })
     and (every ground: Point {
       now.survey.drawings.top(ground)
@@ -67,7 +67,10 @@ pub proof fn merges_are_alike(a: Path, b: Path, name: Name, ours: [Edit], theirs
 
   claim are_alike(a, b)
 
-  prove a.splits == b.splits by { same_members_sorted(a.splits, b.splits, (x, y) => x < y) }
+  prove a.splits.items == b.splits.items by {
+    same_members_sorted(a.splits.items, b.splits.items, (x, y) => x < y)
+  }
+
   prove every ground: Point {
     a.survey.drawings.top(ground) == b.survey.drawings.top(ground)
   } by {

@@ -3,7 +3,7 @@ part of path
 
 proof fn runs_one_way(path: Path, low: Point, ground: Point) {
   require path.whole.low <= low <= ground < path.whole.high
-  require every split in path.splits { not low < split <= ground }
+  require every split in path.splits.items { not low < split <= ground }
   claim path.runs_upward.top(ground) == path.runs_upward.top(low)
   decreases ground.units
 
