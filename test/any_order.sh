@@ -5,7 +5,8 @@
 n=100000  # How many there are of the kind.
 
 # Takes the kind of edit, the number of paths, and whether the edits go "up" them, "down" them or
-# are "scattered". Crashes then make the device apply them all again.
+# are "scattered". Crashes then make the device apply them all again. Before a "restore", each path
+# is closed whole. A "reopen" is the same, on paths that have a junction every 100 m.
 edits() {
   awk -v kind=$1 -v paths=$2 -v order=$3 -v n=$n '
     function path(i) { return "p" int(i / each) }
@@ -18,13 +19,15 @@ edits() {
       printf "ann: suggest r j0"
       for (p = 0; p < paths; p++) printf " p" p " j" (p + 1)
       print ""
-      for (i = 0; i < n && kind == "reverse"; i++) cut(i)
+      for (i = 0; i < n && kind ~ /reverse|reopen/; i++) cut(i)
+      for (p = 0; p < paths && kind ~ /restore|reopen/; p++) print "ann: remove p" p " 0.." (each * 100)
       for (turn = 0; turn < n; turn++) {
         i = order == "up" ? turn : order == "down" ? n - 1 - turn : turn * 7919 % n
         if (kind == "split") cut(i)
         if (kind == "reverse") print "ann: reverse " stretch(i, 100)
         if (kind == "redraw") print "ann: redraw " stretch(i, 50) " 70"
         if (kind == "note" || kind == "remove") print "ann: " kind " " stretch(i, 50) " rocks"
+        if (kind ~ /restore|reopen/) print "ann: restore " stretch(i, 50)
       }
       for (k = 0; k < 5; k++) print "crash ann\nrestart ann"
     }' > edits.trails
@@ -32,7 +35,7 @@ edits() {
   time_of edits.trails --crash 0
 }
 
-for kind in split reverse redraw note remove; do
+for kind in split reverse redraw note remove restore reopen; do
   spread=$(edits $kind 2000 scattered)
   heading=$(sed -n 2p routes.txt)
   for order in up down scattered; do
