@@ -1,15 +1,23 @@
 // Words that are attached to stretches of one path: its notes, or its removals and their reasons.
+import ./block_list { BlockList, Position }
 import ./locator { Locator }
 import ./stamp { Stamp }
 import ./stretch { Point, Span, Stretch }
 
 // What's left of one edit's stretch, after any parts of it were erased.
-data Marking { text: Text, stretches: List<Stretch> }
+type Marking { text: Text, stretches: BlockList<Stretch> }
+  claim every j in 0..@stretches.items.size {
+    every i in 0..j { @stretches.items[i].high <= @stretches.items[j].low }
+  }
+
+spec fn Marking.covers(self, ground: Point) -> Bool {
+  @stretches.items.any(part => part.covers(ground))
+}
 
 pub type Markings { by_stamp: Map<Stamp, Marking> = Map(), locator: Locator = Locator() }
   claim every stamp, marking in @by_stamp {
     every ground: Point {
-      if marking.stretches.any(part => part.covers(ground)) { @locator.lists(stamp, ground) }
+      if marking.covers(ground) { @locator.lists(stamp, ground) }
     }
   }
 
@@ -31,7 +39,7 @@ pub spec fn Markings.knows(self, stamp: Stamp) -> Bool { @by_stamp.has(stamp) }
 
 // Whether the edit with this stamp still marks this ground.
 pub spec fn Markings.marks(self, stamp: Stamp, ground: Point) -> Bool {
-  @by_stamp.get(stamp) is some(marking) and marking.stretches.any(part => part.covers(ground))
+  @by_stamp.get(stamp) is some(marking) and marking.covers(ground)
 }
 
 pub fn Markings.add(edit self, stamp: Stamp, stretch: Stretch, text: Str) {
@@ -44,7 +52,7 @@ pub fn Markings.add(edit self, stamp: Stamp, stretch: Stretch, text: Str) {
 
   claim every other: Stamp { @knows(other) == (other == stamp or (old self).knows(other)) }
 
-  @by_stamp[stamp] = Marking { text, stretches: [stretch] }
+  @by_stamp[stamp] = Marking { text, stretches: BlockList([stretch]) }
   @locator.add(stamp, stretch)
 }
 
@@ -62,23 +70,36 @@ pub fn Markings.erase(edit self, stamps: [Stamp], stretch: Stretch) {
 
   for stamp in stamps {
     edit marking = @by_stamp.get(stamp) else panic("a marking arrives before what erases it")
-    marking.stretches = without(marking.stretches, stretch)
+    marking.erase(stretch)
   }
 }
 
-fn without(stretches: [Stretch], gap: Stretch) -> List<Stretch> {
+// The parts that have ground in common with `stretch`, as a range of positions.
+fn Marking.positions(self, stretch: Stretch) -> (Position, Position) {
+  claim @stretches.index(result.0) is some(first)
+    and @stretches.index(result.1) is some(end)
+    and first <= end
+    and every i, part in @stretches.items {
+      (i < first) == (part.high <= stretch.low) and (i < end) == (part.low < stretch.high)
+    }
+
+  (
+    @stretches.partition_point(part => part.high <= stretch.low),
+    @stretches.partition_point(part => part.low < stretch.high),
+  )
+}
+
+fn Marking.erase(edit self, gap: Stretch) {
   claim every ground: Point {
-    result.any(part => part.covers(ground))
-      == (stretches.any(part => part.covers(ground)) and not gap.covers(ground))
+    @covers(ground) == ((old self).covers(ground) and not gap.covers(ground))
   }
 
-  var parts = List<Stretch>()
-  for stretch in stretches {
-    if stretch.below(gap.low) is some(part) { parts.push(part) }
-    if stretch.above(gap.high) is some(part) { parts.push(part) }
-  }
-
-  parts
+  (start, end) = @positions(gap)
+  hit = @stretches.between(start, end)
+  var left = List<Stretch>()
+  if hit.first() is some(first) and first.below(gap.low) is some(part) { left.push(part) }
+  if hit.last() is some(last) and last.above(gap.high) is some(part) { left.push(part) }
+  @stretches.replace_range(start, end, left)
 }
 
 // Whether one of the sightings shows the edit with this stamp on this ground.
@@ -90,12 +111,11 @@ fn Marking.add_sightings(self, stamp: Stamp, span: Span, edit sightings: List<Si
   claim every other: Stamp, ground: Point {
     shows(sightings, other, ground)
       == (shows(old sightings, other, ground)
-        or (other == stamp
-          and span.stretch().covers(ground)
-          and @stretches.any(part => part.covers(ground))))
+        or (other == stamp and span.stretch().covers(ground) and @covers(ground)))
   }
 
-  for stretch in @stretches {
+  (start, end) = @positions(span.stretch())
+  for stretch in @stretches.between(start, end) {
     if span.within(stretch) is some(part) {
       sightings.push(Sighting { span: part, stamp, text: @text })
     }

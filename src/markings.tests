@@ -1,3 +1,6 @@
+import random
+import ./stretch { Offset }
+
 fn stamp(time: Int) -> Stamp { Stamp { time, author: "ann" } }
 
 fn Markings.met(self, from: Point, to: Point) -> List<Text> {
@@ -25,4 +28,21 @@ test "erasing leaves the rest of a marking, and any marking that isn't listed" {
   var markings = slide_and_flood()
   markings.erase([stamp(2)], Stretch { low: 20, high: 55 })
   expect markings.met(0, 100) == ["slide 10-20", "flood 50-80", "slide 55-60"]
+}
+
+// A generated script makes too few restorations to fill more than one block.
+test "a marking that's erased in many places is met just where it's left" (seed: Int) {
+  var rng = random.new(seed), markings = Markings(), is_marked = List.filled(2000, true)
+  markings.add(stamp(1), Stretch { low: 0, high: 2000 }, "closed")
+  for _ in 0..400 {
+    low = rng.below(2000)
+    high = min(low + 1 + rng.below(if rng.chance(0.005) { 800 } else { 2 }), 2000)
+    markings.erase([stamp(1)], Stretch { low: Offset(low), high: Offset(high) })
+    for metre in low..high { is_marked[metre] = false }
+  }
+
+  (from, to) = (rng.below(1000), 1000 + rng.below(1001))
+  runs = List.filled_by(to - from, i => from + i).chunks_by(metre => is_marked[metre])
+  expect markings.met(Offset(from), Offset(to))
+    == runs.filter(run => is_marked[run[0]]).map(run => "closed {run[0]}-{run[0] + run.size}")
 }
