@@ -118,3 +118,63 @@ test "a control character other than a tab is allowed only in a comment" {
   expect complaint("bo: note p 1..2 a{control}b") == "the line has a control character"
   if not line_ends.has("{control}") { expect read_line("# a{control}b\nheal") == :heal }
 }
+
+const direction_marks: List<Char> = ['\u{200e}', '\u{200f}', '\u{61c}']
+
+test "a direction mark is kept in a note's or a reason's words, and is wrong anywhere else" {
+  // Each line is its fixed part, and then any words that are the hiker's own.
+  (fixed, own) = each(
+    ("bo: note p 1..2 ", "a spring"),
+    ("\tbo:  remove\tp 2..1\t", "note x "),
+    ("bo: remove p 1..2", ""),
+    ("bo: restore p 1..2", ""),
+    ("bo: draw note a b 5", ""),
+    ("bo: split remove 1 x", ""),
+    ("bo: redraw p 1..2 5", ""),
+    ("bo: reverse p 1..2", ""),
+    ("bo: suggest note a p b -q c/d@bo", ""),
+    ("bo: detour r", ""),
+    ("bo: reroute r", ""),
+    ("bo: routes", ""),
+    ("partition note ann | bo cy", ""),
+    ("crash bo", ""),
+    ("run 5", ""),
+    ("", ""),
+  )
+  mark = each(direction_marks)
+  plain = fixed + own
+  for at in 0..=plain.size {
+    line = "{plain[..at]}{mark}{plain[at..]}"
+    if own.is_empty() or at < fixed.size {
+      expect complaint(line) == "the line has a control character"
+    } else {
+      expect read_line(line) is :request(1, :note("p", _, text) | :remove("p", _, text))
+        and text == line[fixed.size..].trim()
+    }
+  }
+}
+
+test "no device's name has a direction mark, and a comment may" {
+  (plain, mark) = ("devices note ann bo cy", each(direction_marks))
+  at = each(0..=plain.size)
+  expect parse("{plain[..at]}{mark}{plain[at..]}") fails ScriptError {
+    line: 1,
+    reason: "the line has a control character",
+  }
+
+  expect read_line("#{mark} a{mark}\nheal") == :heal
+}
+
+test "a note keeps any character but a control, and a name any but a direction mark too" {
+  for code in 0x21..0x10000 {
+    c = Char.of(u32(code)) else continue
+    is_control = code is 0x7f..=0x9f | 0x2028..=0x202e | 0x2066..=0x2069
+    if is_control {
+      expect complaint("bo: note p 1..2 a{c}") == "the line has a control character"
+    } else {
+      expect read_line("bo: note p 2.5..10 a{c}") == :request(1, :note("p", gully, "a{c}"))
+    }
+
+    expect (complaint("bo: split p 1 a{c}") != "accepted") == (is_control or direction_marks.has(c))
+  }
+}
