@@ -25,6 +25,7 @@ add up.
 9. Splitting or reversing a path never changes which ground a detour takes, or which way it's walked.
 10. The units change only how distances are printed. The same segments, breaks, notes and detours
     appear in the same order, and the same lines are refused.
+11. No name has an invisible direction mark in it.
 
 ## Other rules that a user would notice
 
@@ -60,7 +61,9 @@ add up.
 - A new name can't have `@` or `/` in it or begin with `-`. A device's can't have `:`, `|`, `@` or
   `/`, or begin with `#`.
 - A line ends with LF or CR LF. Any other line break inside a line, even a comment, makes the script
-  wrong. Other control characters, apart from tabs, are allowed only in comments.
+  wrong. Other control characters, apart from tabs, are allowed only in comments. The direction marks
+  U+200E, U+200F and U+061C are also allowed in the words of a note or of a removal's reason, and are
+  printed as given.
 - A device refuses a name that's taken or unknown to it, a point past a path's end, a split at a
   junction, a reversal that doesn't end at junctions, a restoration where nothing is removed, and a
   route whose paths don't join its junctions.

@@ -26,6 +26,7 @@ data Malformed { reason: Text }
 fn malformed(reason: Str) -> Malformed { Malformed { reason } }
 
 const no_devices = "a script has to begin with: devices NAME..."
+const has_control = "the line has a control character"
 
 pub fn parse(text: Str) -> Script {
   var script = Script { devices: [], lines: [] }
@@ -42,12 +43,13 @@ pub fn parse(text: Str) -> Script {
 
 fn Script.add_line(edit self, number: Int, line: Str) {
   is_comment = line.starts_with("#")
-  if line.char_list().any(c => is_forbidden(c, is_comment)) {
-    fail malformed("the line has a control character")
-  }
-
+  if line.char_list().any(c => is_forbidden(c, is_comment)) { fail malformed(has_control) }
   if is_comment { return }
   words = line.words().list()
+  if without_free_text(words).any(word => word.char_list().any(is_direction_mark)) {
+    fail malformed(has_control)
+  }
+
   if @devices.is_empty() {
     @devices = device_names(words)
   } else {
@@ -61,7 +63,20 @@ fn is_forbidden(c: Char, is_in_comment: Bool) -> Bool {
   if is_in_comment {
     c is '\r' | '\u{b}' | '\u{c}' | '\u{85}' | '\u{2028}' | '\u{2029}'
   } else {
-    c != '\t' and c.is_unsafe_to_print()
+    c != '\t' and c.is_unsafe_to_print() and not is_direction_mark(c)
+  }
+}
+
+// These come with pasted Hebrew or Arabic. They're invisible, so in a name they would make it look
+// like another.
+fn is_direction_mark(c: Char) -> Bool { c is '\u{200e}' | '\u{200f}' | '\u{61c}' }
+
+// A line's words, apart from those of a note or of a removal's reason.
+fn without_free_text(words: [Str]) -> [Str] {
+  if words is [hiker, "note" | "remove", ..] and hiker.ends_with(":") {
+    words.first_items(4)
+  } else {
+    words
   }
 }
 
