@@ -82,7 +82,9 @@ fn Outing.step(edit self) {
 pub fn Outing.improvise(edit self, hiker: Hiker) {
   wish = any_wish(edit @rng, @view(hiker), @deeds.size)
   @attempt(hiker, wish)
-  if @rng.chance(0.15) { @echo(Hiker.all[@rng.below(3)], wish) }
+  if @rng.chance(if wish is :split(_, _, _) { 0.6 } else { 0.15 }) {
+    @echo(Hiker.all[@rng.below(3)], wish)
+  }
 }
 
 // Has a hiker make the edit that's just been made, which they may not have heard of.
@@ -179,12 +181,23 @@ fn any_route_label(edit rng: Rng, view: View) -> Text {
 
 // It's sometimes one that another hiker may choose too, or has given to another kind of thing.
 fn any_word(edit rng: Rng, fresh: Str) -> Text {
-  if rng.chance(0.8) { fresh } else { pick(edit rng, ["lake", "hut", "lake2"]) }
+  if rng.chance(0.75) { fresh } else { pick(edit rng, ["lake", "hut", "lake2"]) }
 }
 
+// It's one name, or all that are printed, or a few in any order, perhaps with a stray among them.
 fn label_at(edit rng: Rng, view: View, path: Int, point: Int) -> Text {
   junction = view.junction_at(path, point) else panic("a junction's point was chosen")
-  any_label(edit rng, view, :junction(junction))
+  thing = Thing.junction(junction)
+  if rng.chance(0.3) { return view.labels(thing).join("/") }
+  count = if rng.chance(0.2) { 2 + rng.below(2) } else { 1 }
+  var names = List.filled_by(count, _ => any_label(edit rng, view, thing))
+  if rng.chance(0.04) {
+    other = pick(edit rng, view.namings(:junction))
+    stray = pick(edit rng, [Text(""), "nowhere", other.word, other.in_full()])
+    names.insert(rng.below(count + 1), stray)
+  }
+
+  names.join("/")
 }
 
 fn paths_in(view: View) -> List<Int> {
@@ -306,6 +319,12 @@ test "outings meet the rare cases that they're meant to" {
     expect refused.contains(": {verb} ")
   }
 
+  joined = outings.flat_map(outing => outing.lines.filter(line => line.contains("/twin")))
+  for verb in ["draw", "suggest"] {
+    expect joined.any(line => line.contains(": {verb} ") and not refused.contains(line))
+  }
+
+  expect refused.contains("/ ") and refused.contains("/nowhere")
   deeds = outings.flat_map(outing => outing.deeds)
   expect deeds.size > 2 * outings.sum(outing => outing.refused.size)
   expect deeds.count(deed => deed.act is :mark(:restore, _)) > outings.size

@@ -98,7 +98,11 @@ pub fn Wish.grant(self, view: View, hiker: Hiker, id: Int) -> Grant? {
 }
 
 fn unused(view: View, kind: Kind, word: Str) -> Text? {
-  if word.has('@') or not view.meanings(kind, word).is_empty() { none } else { word }
+  if word.has('@') or word.has('/') or not view.meanings(kind, word).is_empty() {
+    none
+  } else {
+    word
+  }
 }
 
 pub fn called(view: View, kind: Kind, label: Str) -> Thing? {
@@ -110,8 +114,11 @@ fn path_called(view: View, label: Str) -> Int? {
   if called(view, :path, label) is some(:path(id)) { id } else { none }
 }
 
+// Names that are joined by / mean the one junction that each of them means by itself.
 fn junction_called(view: View, label: Str) -> Spot? {
-  if called(view, :junction, label) is some(:junction(spot)) { spot } else { none }
+  var meant = List<Thing>()
+  for name in label.split('/') { meant.push_unique(try called(view, :junction, name)) }
+  if meant is [:junction(spot)] { spot } else { none }
 }
 
 fn allows(view: View, verb: Verb, ground: Ground) -> Bool {
