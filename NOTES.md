@@ -26,6 +26,7 @@ add up.
 10. The units change only how distances are printed. The same segments, breaks, notes and detours
     appear in the same order, and the same lines are refused.
 11. No name has an invisible direction mark in it.
+12. Any junction can be typed just as my device prints it at that moment, and means that junction.
 
 ## Other rules that a user would notice
 
@@ -56,6 +57,10 @@ add up.
 - Two hikers who make the same reversal while apart don't undo each other.
 - Two splits at the same point make one junction. It's printed with both names, as `gap/saddle`, and
   either name refers to it.
+- In `suggest`, and at either end of a `draw`, names joined by `/` mean the one junction that each of
+  them means by itself on that device. They may come in any order, be repeated or left out, and have
+  authors. If one is empty, unknown or ambiguous, or means another junction, the line is refused, and
+  the first such name is blamed. A joined name never makes a new junction.
 - If hikers who are apart give one name to different paths, junctions or routes, those stay
   different things, and become `lake@ann` and `lake@bo`. The bare name is then refused.
 - A new name can't have `@` or `/` in it or begin with `-`. A device's can't have `:`, `|`, `@` or

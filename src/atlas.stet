@@ -253,9 +253,15 @@ pub fn Atlas.points_at(self, path: Name, junction: Place) -> List<Point> {
   points
 }
 
-// The junction that a label means, if it means just one.
+// The junction that a label means, if it means just one. The label may join several names with /,
+// as `junction_label` does, and then each has to mean that junction by itself.
 pub fn Atlas.junction_called(self, label: Str) -> Place? {
-  if @ambiguous_words.has(label) { none } else { try @junctions.any_match(label) }
+  first = try @junction_named(label.cut('/').0)
+  if label.split('/').all(name => @junction_named(name) == first) { first } else { none }
+}
+
+fn Atlas.junction_named(self, name: Str) -> read Place? {
+  if @ambiguous_words.has(name) { none } else { @junctions.any_match(name) }
 }
 
 pub fn Atlas.junction_label(self, junction: Place) -> Text {

@@ -135,11 +135,25 @@ fn path_reaching(atlas: Atlas, label: Str, point: Point) -> Name {
 }
 
 fn junction(atlas: Atlas, label: Str) -> Place {
-  atlas.junction_called(label) else fail unclear(atlas.junctions, "junction", label)
+  atlas.junction_called(label) else fail unclear_junction(atlas, label)
+}
+
+// Blames the first of the label's names that doesn't mean the same one junction as those before it.
+fn unclear_junction(atlas: Atlas, label: Str) -> Refusal {
+  first = label.cut('/').0
+  for name in label.split('/') {
+    if name.is_empty() { return refusal("{label} has an empty name in it") }
+    place = atlas.junction_called(name) else return unclear(atlas.junctions, "junction", name)
+    if place != atlas.junction_called(first) {
+      return refusal("{first} and {name} are different junctions")
+    }
+  }
+
+  panic("names that all mean one junction aren't refused")
 }
 
 fn path_end(atlas: Atlas, label: Str) -> End {
-  if atlas.junctions.matches(label).is_empty() {
+  if not label.has('/') and atlas.junctions.matches(label).is_empty() {
     :new_junction(unused(atlas.junctions, "junction", label))
   } else {
     :junction(junction(atlas, label))

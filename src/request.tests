@@ -48,6 +48,12 @@ const beyond = Stretch { low: 900, high: 1000.001 }
 test why_refused {
   :draw("ridge", "a", "b", 5)                                 => "a path is already called ridge"
   :draw("spur", "gate@cy", "b", 5)                            => "gate@cy can't be a new name, since it has @ or / in it or begins with -"
+  :draw("spur", "saddle/saddle@ann", "b", 5)                  => "accepted"
+  :draw("spur", "b", "b/b", 5)                                => "no junction is called b"
+  :draw("spur", "/", "b", 5)                                  => "/ has an empty name in it"
+  :draw("spur", "b", "gate//gate", 5)                         => "gate//gate has an empty name in it"
+  :draw("spur", "b", "gate/gate/dock", 5)                     => "gate and dock are different junctions"
+  :draw("spur/gully", "gate", "b", 5)                         => "spur/gully can't be a new name, since it has @ or / in it or begins with -"
   :split("gully", 5, "x")                                     => "no path is called gully"
   :split("ridge", 0, "x")                                     => "ridge already has the junction gate at 0"
   :split("ridge", 400, "x")                                   => "ridge already has the junction saddle at 400"
