@@ -1,4 +1,6 @@
 // The trail network as one device knows it: its paths, junctions and routes.
+part proofs/atlas
+
 import ./change { Change, End, Leg, Place }
 import ./directory { Directory, Name }
 import ./history { Edit }
@@ -187,6 +189,12 @@ pub fn Atlas.apply(edit self, stamp: Stamp, change: Change) {
     }
   }
 
+  prove every legs: List<Leg> {
+    if legs_meet(before, legs) { legs_meet(@trails, legs) }
+  } by {
+    legs_still_meet(@trails, before, legs)
+  }
+
   @applied = proof_only(@applied + [new])
 }
 
@@ -209,6 +217,8 @@ pub fn Atlas.can_follow(self, legs: [Leg]) -> Bool {
 
 // Returns the junction for a new path's end, which is at `tip`.
 fn Atlas.attach(edit self, end: End, tip: Place) -> Place {
+  claim result == if end is :junction(place) { place } else { tip }
+
   match end {
     :junction(place) => place
     :new_junction(word) => {

@@ -1,5 +1,6 @@
 // A list that's quick to change in the middle, however long it is. Its items are kept in short
 // blocks, so a change moves only those that share a block with it.
+part proofs/block_list
 
 const max_block_size = 64
 
@@ -69,15 +70,29 @@ pub fn BlockList.between<T>(self, start: Position, end: Position) -> List<read T
     and @index(end) is some(after)
     and identical(result, @items[first..after])
 
-  var found = List<read T>()
-  for number in start.block..=end.block {
-    block = @block(number)
-    low = if number == start.block { start.offset } else { 0 }
-    high = if number == end.block { end.offset } else { block.size }
-    for item in block[low..high] { found.push(item) }
+  spec from = @before(start.block).size + start.offset
+  proof earlier_block_has_lower_index(self, end, start)
+  var found = List<read T>(), offset = start.offset
+  for number in start.block..end.block {
+    invariant offset == if number == start.block { start.offset } else { 0 }
+    invariant from <= @before(number).size + offset <= @items.size
+    invariant identical(found, @items[from..@before(number).size + offset])
+
+    proof around_block(@earlier, @last, number)
+    add_all(edit found, @earlier[number][offset..])
+    offset = 0
   }
 
+  proof around_block(@earlier, @last, end.block)
+  add_all(edit found, @block(end.block)[offset..end.offset])
   found
+}
+
+fn add_all<T>(edit found: List<read T>, items: [T]) {
+  from items
+  claim identical(found, old found + items)
+
+  for item in items { found.push(item) }
 }
 
 // Puts `more` in place of the items from `start` up to `end`.
@@ -87,24 +102,51 @@ pub fn BlockList.replace_range<T>(edit self, start: Position, end: Position, tak
     and (old self).index(end) is some(after)
     and identical(@items, (old @items)[..first] + old more + (old @items)[after..])
 
+  spec was = self
+  spec head = @before(start.block) + @block(start.block)[..start.offset]
+  spec tail = @block(end.block)[end.offset..] + @after(end.block)
+  spec replaced = head + more + tail
+  proof earlier_block_has_lower_index(self, end, start)
+  proof cut_at(self, start)
+  proof cut_at(self, end)
   number = start.block
   if number == end.block {
     @block(number).replace_range(start.offset, end.offset, more)
+    prove identical(after_block(@earlier, @last, number), was.after(number))
   } else {
     @block(end.block).remove_range(0, end.offset)
     @earlier.remove_range(number + 1, end.block)
     @earlier[number].truncate(start.offset)
     @earlier[number].append(more)
+    proof around_block(@earlier, @last, number + 1)
+    prove identical(after_block(@earlier, @last, number + 1), was.after(end.block))
+    prove identical(after_block(@earlier, @last, number), tail)
   }
 
-  if @block(number).size > max_block_size {
-    cut = cut_front(edit @block(number))
-    @earlier.replace_range(number, number, cut)
-  } else if number < @earlier.size and @earlier[number].is_empty() {
-    _ = @earlier.remove(number)
-  }
+  proof around_block(@earlier, @last, number)
+  prove identical(@earlier[..number], was.earlier[..number])
+  prove identical(joined(@earlier) + @last, replaced)
+  if number < @earlier.size and @earlier[number].is_empty() { _ = @earlier.remove(number) }
+  @items = proof_only(replaced)
+  @shorten(number)
+}
 
-  @items = proof_only(joined(@earlier) + @last)
+// Cuts a block into several if it has grown too long.
+fn BlockList.shorten<T>(edit self, number: Int) {
+  proved require 0 <= number <= @earlier.size
+  claim identical(@items, old @items)
+
+  if @block(number).size <= max_block_size { return }
+  spec was = self
+  proof around_block(@earlier, @last, number)
+  cut = cut_front(edit @block(number))
+  spec count = cut.size
+  spec front = @earlier[..number] + cut
+  proof flat_map_join(@earlier[..number], cut, block => block)
+  @earlier.replace_range(number, number, cut)
+  proof around_block(@earlier, @last, number + count)
+  prove identical(@earlier[..number + count], front)
+  prove identical(after_block(@earlier, @last, number + count), was.after(number))
 }
 
 // Takes blocks that are half full from the front of a long one, and leaves it at least one item.

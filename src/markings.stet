@@ -89,6 +89,15 @@ fn Marking.positions(self, stretch: Stretch) -> (Position, Position) {
   )
 }
 
+fn Marking.parts_on(self, stretch: Stretch) -> List<read Stretch> {
+  claim every ground: Point {
+    if stretch.covers(ground) { result.any(part => part.covers(ground)) == @covers(ground) }
+  }
+
+  (start, end) = @positions(stretch)
+  @stretches.between(start, end)
+}
+
 fn Marking.erase(edit self, gap: Stretch) {
   claim every ground: Point {
     @covers(ground) == ((old self).covers(ground) and not gap.covers(ground))
@@ -114,8 +123,16 @@ fn Marking.add_sightings(self, stamp: Stamp, span: Span, edit sightings: List<Si
         or (other == stamp and span.stretch().covers(ground) and @covers(ground)))
   }
 
-  (start, end) = @positions(span.stretch())
-  for stretch in @stretches.between(start, end) {
+  parts = @parts_on(span.stretch())
+  for i, stretch in parts {
+    invariant every other: Stamp, ground: Point {
+      shows(sightings, other, ground)
+        == (shows(old sightings, other, ground)
+          or (other == stamp
+            and span.stretch().covers(ground)
+            and parts[..i].any(done => done.covers(ground))))
+    }
+
     if span.within(stretch) is some(part) {
       sightings.push(Sighting { span: part, stamp, text: @text })
     }

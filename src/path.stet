@@ -80,7 +80,16 @@ pub fn Path.split(edit self, point: Point) {
   if @splits.get(at) != point { @splits.replace_range(at, at, [point]) }
 }
 
-pub fn Path.redraw(edit self, stamp: Stamp, drawing: Drawing) { @survey.redraw(stamp, drawing) }
+pub fn Path.redraw(edit self, stamp: Stamp, drawing: Drawing) {
+  claim every ground: Point {
+    given = if drawing.stretch.covers(ground) { some(drawing) } else { none }
+    @survey.drawings.top(ground) == covered((old @survey).drawings.top(ground), stamp, given)
+  }
+
+  claim identical(self, Path { ..old self, survey: @survey })
+
+  @survey.redraw(stamp, drawing)
+}
 
 // Whether `point` is one of the path's ends or splits.
 pub fn Path.has_junction(self, point: Point) -> Bool {

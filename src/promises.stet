@@ -158,6 +158,10 @@ pub fn two_splits_cut_every_route(
   var after = copy atlas
   after.apply(first.0, :split(first.1, first.2))
   after.apply(second.0, :split(second.1, second.2))
+  prove every place in [first.1, second.1] {
+    if after.trails.get(place.path) is some(trail) { trail.path.splits.items.has(place.point) }
+  }
+
   itinerary.of_route(after, route).all(stage => {
     [first.1, second.1].all(
       place => stage.path != place.path or not stage.segment.span.passes(place.point)

@@ -103,6 +103,8 @@ fn metres_before(patch: Patch<Drawing>, point: Point) -> Int {
 }
 
 fn metres_on(patch: Patch<Drawing>, stretch: Stretch) -> Int {
+  claim result >= 0
+
   metres_before(patch, stretch.high) - metres_before(patch, stretch.low)
 }
 
