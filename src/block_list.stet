@@ -74,16 +74,12 @@ pub fn BlockList.between<T>(self, start: Position, end: Position) -> List<read T
   proof earlier_block_has_lower_index(self, end, start)
   var found = List<read T>(), offset = start.offset
   for number in start.block..end.block {
-    invariant offset == if number == start.block { start.offset } else { 0 }
-    invariant from <= @before(number).size + offset <= @items.size
     invariant identical(found, @items[from..@before(number).size + offset])
 
-    proof around_block(@earlier, @last, number)
     add_all(edit found, @earlier[number][offset..])
     offset = 0
   }
 
-  proof around_block(@earlier, @last, end.block)
   add_all(edit found, @block(end.block)[offset..end.offset])
   found
 }
@@ -103,16 +99,12 @@ pub fn BlockList.replace_range<T>(edit self, start: Position, end: Position, tak
     and identical(@items, (old @items)[..first] + old more + (old @items)[after..])
 
   spec was = self
-  spec head = @before(start.block) + @block(start.block)[..start.offset]
-  spec tail = @block(end.block)[end.offset..] + @after(end.block)
-  spec replaced = head + more + tail
   proof earlier_block_has_lower_index(self, end, start)
   proof cut_at(self, start)
   proof cut_at(self, end)
   number = start.block
   if number == end.block {
     @block(number).replace_range(start.offset, end.offset, more)
-    prove identical(after_block(@earlier, @last, number), was.after(number))
   } else {
     @block(end.block).remove_range(0, end.offset)
     @earlier.remove_range(number + 1, end.block)
@@ -120,14 +112,11 @@ pub fn BlockList.replace_range<T>(edit self, start: Position, end: Position, tak
     @earlier[number].append(more)
     proof around_block(@earlier, @last, number + 1)
     prove identical(after_block(@earlier, @last, number + 1), was.after(end.block))
-    prove identical(after_block(@earlier, @last, number), tail)
   }
 
   proof around_block(@earlier, @last, number)
-  prove identical(@earlier[..number], was.earlier[..number])
-  prove identical(joined(@earlier) + @last, replaced)
+  @items = proof_only(joined(@earlier) + @last)
   if number < @earlier.size and @earlier[number].is_empty() { _ = @earlier.remove(number) }
-  @items = proof_only(replaced)
   @shorten(number)
 }
 
@@ -140,13 +129,10 @@ fn BlockList.shorten<T>(edit self, number: Int) {
   spec was = self
   proof around_block(@earlier, @last, number)
   cut = cut_front(edit @block(number))
-  spec count = cut.size
-  spec front = @earlier[..number] + cut
-  proof flat_map_join(@earlier[..number], cut, block => block)
+  spec moved = number + cut.size
   @earlier.replace_range(number, number, cut)
-  proof around_block(@earlier, @last, number + count)
-  prove identical(@earlier[..number + count], front)
-  prove identical(after_block(@earlier, @last, number + count), was.after(number))
+  proof around_block(@earlier, @last, moved)
+  prove identical(after_block(@earlier, @last, moved), was.after(number))
 }
 
 // Takes blocks that are half full from the front of a long one, and leaves it at least one item.

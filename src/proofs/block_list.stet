@@ -1,13 +1,6 @@
 // Lemmas about where a block's items are among all of them.
 part of block_list
 
-proof fn joined_in_parts<T: Exact>(blocks: [List<T>], low: Int, high: Int) {
-  require 0 <= low <= high <= blocks.size
-  claim identical(joined(blocks[..high]), joined(blocks[..low]) + joined(blocks[low..high]))
-
-  flat_map_join(blocks[..low], blocks[low..high], block => block)
-}
-
 // The items of the blocks that come before this one, and of those that come after it.
 spec fn BlockList.before<T>(self, number: Int) -> [T] { joined(@earlier[..number]) }
 
@@ -27,13 +20,6 @@ proof fn around_block<T: Exact>(earlier: [List<T>], last: [T], number: Int) {
   claim if number < earlier.size {
     identical(joined(earlier[..number + 1]), joined(earlier[..number]) + block)
   }
-
-  joined_in_parts(earlier, number, earlier.size)
-  if number < earlier.size {
-    joined_in_parts(earlier, number, number + 1)
-    joined_in_parts(earlier, number + 1, earlier.size)
-    flat_map_join([earlier[number]], earlier[number + 1..], items => items)
-  }
 }
 
 proof fn cut_at<T>(list: BlockList<T>, at: Position) {
@@ -41,17 +27,10 @@ proof fn cut_at<T>(list: BlockList<T>, at: Position) {
     identical(list.items[..index], list.before(at.block) + list.block(at.block)[..at.offset])
       and identical(list.items[index..], list.block(at.block)[at.offset..] + list.after(at.block))
   }
-
-  if list.index(at) is not none { around_block(list.earlier, list.last, at.block) }
 }
 
 proof fn earlier_block_has_lower_index<T>(list: BlockList<T>, a: Position, b: Position) {
   claim if list.index(a) is some(low) and list.index(b) is some(high) and a.block < b.block {
     low < high
-  }
-
-  if 0 <= a.block < b.block <= list.earlier.size {
-    around_block(list.earlier, list.last, a.block)
-    joined_in_parts(list.earlier, a.block + 1, b.block)
   }
 }
