@@ -63,6 +63,17 @@ pub fn BlockList.get<T>(self, at: Position) -> read T? {
   @block(at.block).get(at.offset)
 }
 
+pub fn BlockList.get_before<T>(self, at: Position) -> read T? {
+  proved require @index(at) is not none
+  claim @index(at) is some(index) and identical(result, @items.get(index - 1))
+
+  if at.offset > 0 {
+    @block(at.block)[at.offset - 1]
+  } else {
+    (try @earlier.get(at.block - 1)).last()
+  }
+}
+
 // The items from `start` up to `end`.
 pub fn BlockList.between<T>(self, start: Position, end: Position) -> List<read T> {
   proved require @index(start) is some(first) and @index(end) is some(after) and first <= after
@@ -135,16 +146,23 @@ fn BlockList.shorten<T>(edit self, number: Int) {
   prove identical(after_block(@earlier, @last, moved), was.after(number))
 }
 
-// Takes blocks that are half full from the front of a long one, and leaves it at least one item.
+// Takes blocks from the front of a long one, and leaves it and them half full at most.
 fn cut_front<T>(edit block: List<T>) -> List<List<T>> {
   claim identical(joined(result) + block, old block)
   claim (every cut in result { cut.size > 0 }) and (block.size > 0) == (old block.size > 0)
 
-  var cut = List<List<T>>()
-  for item in take replace(edit block, []) {
-    if block.size == max_block_size / 2 { cut.push(replace(edit block, [])) }
-    block.push(item)
+  var front = replace(edit block, []), cut = List<List<T>>()
+  block = cut_end(edit front)
+  while not front.is_empty() {
+    invariant identical(front + joined(cut.reversed()) + block, old block)
+
+    cut.push(cut_end(edit front))
   }
 
+  cut.reverse()
   cut
+}
+
+fn cut_end<T>(edit items: List<T>) -> List<T> {
+  items.split_off(max(items.size - max_block_size / 2, 0))
 }

@@ -12,7 +12,7 @@ test "it holds what a plain list does, in blocks that are neither empty nor long
     after = min(first + rng.below(if rng.chance(0.05) { 200 } else { 3 }), plain.size)
     (start, end) = (position_of(list, plain, first), position_of(list, plain, after))
     expect list.between(start, end).map(item => copy item) == plain[first..after]
-    expect list.get(start) == plain.get(first)
+    expect list.get(start) == plain.get(first) and list.get_before(end) == plain.get(after - 1)
 
     (low, high) = (plain.get(first - 1) else 0, plain.get(after) else (1 << 60))
     count = min(rng.below(if rng.chance(0.1) { 200 } else { 4 }), high - low - 1)

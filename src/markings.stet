@@ -104,10 +104,9 @@ fn Marking.erase(edit self, gap: Stretch) {
   }
 
   (start, end) = @positions(gap)
-  hit = @stretches.between(start, end)
   var left = List<Stretch>()
-  if hit.first() is some(first) and first.below(gap.low) is some(part) { left.push(part) }
-  if hit.last() is some(last) and last.above(gap.high) is some(part) { left.push(part) }
+  if @stretches.get(start)?.below(gap.low) is some(part) { left.push(part) }
+  if @stretches.get_before(end)?.above(gap.high) is some(part) { left.push(part) }
   @stretches.replace_range(start, end, left)
 }
 
