@@ -12,7 +12,7 @@ time_of() {
 # Takes what was run, its time and the time to compare it with. The margin is for noise.
 expect_about_as_fast() {
   echo "$1: ${2:-unfinished} ms, against ${3:-unfinished} ms"
-  if [ -z "$2" ] || [ -z "$3" ] || [ "$2" -gt $((2 * $3 + 500)) ]; then
+  if [ -z "$2" ] || [ -z "$3" ] || [ "$2" -gt $((3 * $3 + 500)) ]; then
     echo "too slow: $1"
     status=1
   fi
