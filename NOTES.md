@@ -2,13 +2,7 @@
 
 ## Open questions about the spec
 
-**In km or miles, should a route's first line always be the sum of its printed segments?** The ticket
-for `--units` asks for that, but it can't always hold together with rule 1. A route of 1010 m is
-1.01 km. Split in the middle, it has two segments of 0.51 km, so their sum would make it 1.02 km.
-Rule 1 is kept, so the first line still says 1.01 km. It differs from the sum only if a leg or a
-detour runs through a split, and then by about 0.005 for each segment at most. The other ways out
-are to let a split change the printed length, or to round some segments the wrong way so that they
-add up.
+None.
 
 ## Rules that must always hold
 
@@ -48,8 +42,9 @@ add up.
   that always adds up, so a very short segment or break can show as 0 m.
 - In km or miles, each distance is converted from those whole metres, and rounded to the nearest
   hundredth, with a half going up. A path's length is the sum of its printed segments, so a split can
-  change it. A route's is the sum of its legs, each rounded whole. A leg with detours is rounded in
-  parts, which end where the walk changes paths or passes a ring's first junction.
+  change it. A route's is the sum of its legs, each rounded whole, so by rule 1 it needn't be the sum
+  of its printed segments. A leg with detours is rounded in parts, which end where the walk changes
+  paths or passes a ring's first junction.
 - A redraw doesn't restore a removed stretch. A broken route's length includes its breaks, and a
   route may be suggested over a stretch that's known to be removed.
 - A route that only touches the end of a removed stretch isn't broken. Removals that overlap are each

@@ -54,7 +54,7 @@ command on each line. A line that begins with `#` is a comment.
 | `ann: draw ridge gate summit 1200` | Draws a path of 1200 m between two junctions, and makes either one if it's new |
 | `ann: suggest up gate ridge summit` | Suggests a route: a junction, and then any number of paths, each with the junction where it's left. `-ring` follows a path toward its lower points, which is needed only to or from a ring's first junction |
 | `ann: split ridge 400 saddle` | Makes a junction at point 400 |
-| `ann: redraw ridge 100..300 450` | Makes that stretch 450 m long |
+| `ann: redraw ridge 100..300 450` | Makes that stretch 450 m long, with its points spread evenly |
 | `ann: reverse ridge 0..400` | Reverses the segments between two junctions, or with no stretch, the whole path |
 | `ann: remove ridge 500..650 washed out` | Removes a stretch. The reason is optional |
 | `ann: restore ridge 500..650` | Lifts the removals there that this device has heard of |
@@ -62,6 +62,18 @@ command on each line. A line that begins with `#` is a comment.
 | `ann: routes`, `ann: paths` | Prints what this device shows now |
 | `ann: detour up` | Prints the best way to walk a route round the breaks that this device knows of, and changes nothing |
 | `ann: reroute up` | Makes that walk the route, for everyone. It's refused if the walk would still be broken |
+
+**A redraw replaces any earlier redraws within its stretch.** So it can change the distances to the
+junctions there, even if its total stays the same. If `redraw ridge 0..400 900` has put the saddle
+900 m along a ridge of 1700 m, `redraw ridge 0..1200 1700` puts it 566 m along.
+
+A junction can be typed just as the device prints it. One that has several names is printed as
+`gap/saddle`. In `suggest`, or at either end of a `draw`, give one or more of those names in any order,
+each with its author if need be, as in `saddle/gap@ann`. The line is refused unless each of them, by
+itself, means that one junction.
+
+A note or a reason may have the invisible direction marks that come with pasted Hebrew or Arabic
+(U+200E, U+200F and U+061C). Anywhere else outside a comment, they make the script wrong.
 
 | A command for the network | What it does |
 |-|-|
@@ -75,7 +87,8 @@ option, 3 if the faults were so bad that a sync gave up, and 4 if the output cou
 
 Ten thousand edits on five devices take a few seconds, if the script syncs only now and then. Each
 crash replays that device's whole journal, so 50,000 take about a minute, and 10,000 with a `sync`
-after each take about two minutes. With `--crash 0`, those take seconds too.
+after each take about two minutes. With `--crash 0`, those take seconds too. The times are much the
+same if the edits are all along one path, in any order.
 
 ## Detours
 
@@ -169,6 +182,7 @@ ground that the choosing device knew was removed, and nor does any part of a rer
 **Only tested:**
 
 - Reading a script and its options, finding what a name means, and which lines are accepted or refused.
+  That includes that a junction can be typed as it's printed, and that no name has a direction mark.
 - That an edit is what its hiker asked for: a new path's ends and length, a redraw's length, the place
   of a split, redraw, removal or note, and a route's paths and directions.
 - That the detours are allowed ones, have the least change and win any tie, that just their segments
@@ -181,19 +195,22 @@ ground that the choosing device knew was removed, and nor does any part of a rer
   first line is the sum of the segments where [Units](#units) says so, and that the units change nothing
   else.
 - The simulation, and a hiker's repeating of an edit that a crash interrupted.
+- Speed. The scripts in test/ time each kind of edit to a path, in any order on one path, against as
+  many on 2,000 paths. They also time names that hikers share against names that differ.
 
 The main tests play generated scripts through lost, repeated and late messages, partitions, crashes
 and torn writes, and compare what's printed and which lines are refused with a separate model. Their
 hikers draw paths while apart, start them at splits, make rings, suggest routes of several legs, clash
-over names, sync while a device is off, and go on editing in the middle of a sync. They also
-look for detours and reroute, in tangles of short paths where many walks tie. The model chooses by
-trying every allowed detour. Some scripts are played in km or miles.
+over names, join a junction's names, sync while a device is off, and go on editing in the middle of a
+sync. They also look for detours and reroute, in tangles of short paths where many walks tie. The model
+chooses by trying every allowed detour. Some scripts are played in km or miles.
 
 ## Where things are
 
 | In src/ | |
 |-|-|
 | stretch, layer, survey, locator, markings, path | One path: its points, lengths, splits, directions, removals and notes |
+| block_list | The list that keeps those in order, and is quick to change in the middle |
 | stamp, change, directory, route, atlas | Edits, and how they merge into a trail network |
 | request, itinerary, report, units | From a hiker's words to permanent points, and back |
 | park, search, detour | The best way round a route's breaks |
