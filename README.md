@@ -218,4 +218,4 @@ chooses by trying every allowed detour. Some scripts are played in km or miles.
 | network, disk, simulation | The simulated world and its faults |
 | script, playback, main | The command |
 | promises, merge, ledger, durability | Rules that are there only to be proved. The lemmas are in src/proofs/ |
-| model.tests, wish.tests, bypass.tests, outing.tests | The model, and the scripts that are generated from it |
+| model/ | The model, and the scripts that are generated from it |

@@ -1,7 +1,7 @@
 // These tests run the real main on a simulated machine.
 import server/scenarios { CommandResult, run_command }
-import ./model { Unit }
-import ./outing { Outing, max_delay }
+import ./model/view { Unit }
+import ./model/outing { Outing, max_delay }
 
 const washout: [u8] = embed "../examples/washout.trails"
 const washout_output: [u8] = embed "../examples/washout.out"

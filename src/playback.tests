@@ -1,8 +1,8 @@
 import random
 import ./change { Leg }
 import ./detour
-import ./model { Hiker }
-import ./outing { Outing }
+import ./model/view { Hiker }
+import ./model/outing { Outing }
 import ./stamp { Stamp }
 import ./stretch { Offset }
 import ./atlas { Atlas }

@@ -1,5 +1,5 @@
-// The part of the model that chooses detours. It tries every detour that the ticket allows.
-import ./model { Spot, Thing, View, Way }
+// The part of the model that chooses detours. It tries every detour that the rules allow.
+import ./view { Spot, Thing, View, Way }
 
 // One segment, walked one way. `rank` is its place in the order that settles a tie.
 data Hop { way: Way, start: Spot, end: Spot, metres: Int, is_removed: Bool, rank: (Int, Bool) }

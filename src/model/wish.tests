@@ -1,6 +1,6 @@
 // The part of the model that says what a hiker's words mean, and which of them a device refuses.
 import ./bypass
-import ./model { Act, Ground, Hiker, Kind, Naming, Spot, Thing, Verb, View, Way, point_text }
+import ./view { Act, Ground, Hiker, Kind, Naming, Spot, Thing, Verb, View, Way, point_text }
 
 pub data Turn { path: Text, is_downward: Bool, to: Text }
 

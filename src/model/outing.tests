@@ -1,7 +1,7 @@
 // Makes up a script in which three hikers draw and edit a network, and what it should print.
 import random { Rng }
 import ./bypass
-import ./model { Deed, Hiker, Kind, Thing, Unit, Verb, View }
+import ./view { Deed, Hiker, Kind, Thing, Unit, Verb, View }
 import ./wish { Turn, Wish, called }
 
 const max_metres = 40_000_000  // A script with a higher point or length is malformed.
