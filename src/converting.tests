@@ -1,7 +1,6 @@
 // Whole scripts with `--units`, played by the real main.
 import server/scenarios { run_command }
-import ./detouring { expect_run }
-import ./main
+import ./helpers/running { expect_run, with_tool }
 
 const washout = """
   devices ann bo cy
@@ -279,7 +278,7 @@ test "nor does a split of its detour, before the reroute or after it" with scena
 }
 
 test "any other units, or none, are a wrong option" with scenarios {
-  scenarios.run(main.main, autostart: false, files: [], () => {
+  with_tool(() => {
     options = each("--units yards", "--units KM", "--units k", "--units=", "--units")
     result = run_command(options, input: washout)
     expect result.exit_code == 2 and result.stdout == "" and result.stderr.contains("--units")
@@ -287,7 +286,7 @@ test "any other units, or none, are a wrong option" with scenarios {
 }
 
 test "the help describes the option" with scenarios {
-  scenarios.run(main.main, autostart: false, files: [], () => {
+  with_tool(() => {
     help = run_command("--help").stdout
     expect help.contains("--units") and help.contains("metres, kilometres or miles")
   })

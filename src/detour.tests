@@ -1,4 +1,4 @@
-import ./sketch { atlas_of }
+import ./helpers/sketch { atlas_of }
 import ./stretch { Point, Span }
 
 fn along(word: Str, from: Point, to: Point) -> Leg {

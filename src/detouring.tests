@@ -1,15 +1,6 @@
 // Whole scripts with `detour` and `reroute`, played by the real main.
-import server/scenarios { CommandResult, run_command }
-import ./main
-
-pub fn expect_run(script: Str, output: Str, options: Str = "", refusals: [Str] = []) {
-  scenarios.run(main.main, autostart: false, files: [], () => {
-    result = run_command(options, input: script)
-    expect result.stdout == output
-    expect result.exit_code == if refusals.is_empty() { 0 } else { 1 }
-    expect result.stderr.lines().filter_map(line => line.strip_prefix("trails: ")) == refusals
-  })
-}
+import server/scenarios
+import ./helpers/running { expect_run, expect_wrong_script }
 
 test "a detour goes by what its device knows, and changes nothing" with scenarios {
   script = """
@@ -308,8 +299,5 @@ test "an extra word makes the script wrong" with scenarios {
     ann: detour up
     ann: reroute up summit
     """
-  scenarios.run(main.main, autostart: false, files: [], () => {
-    expect run_command("", input: script)
-      == CommandResult { exit_code: 2, stderr: "trails: line 5: expected: reroute ROUTE\n" }
-  })
+  expect_wrong_script(script, "line 5: expected: reroute ROUTE")
 }

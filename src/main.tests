@@ -1,12 +1,11 @@
 // These tests run the real main on a simulated machine.
 import server/scenarios { CommandResult, run_command }
-import ./model/view { Unit }
+import ./helpers/running { with_tool }
 import ./model/outing { Outing, max_delay }
+import ./model/view { Unit }
 
 const washout: [u8] = embed "../examples/washout.trails"
 const washout_output: [u8] = embed "../examples/washout.out"
-
-fn with_tool(scene: fn()) { scenarios.run(main, autostart: false, files: [], scene) }
 
 const ridge = "devices ann bo\nann: draw ridge gate summit 1000\n"
 

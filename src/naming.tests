@@ -2,11 +2,11 @@
 import server/scenarios
 import ./atlas { Atlas }
 import ./change { Change, Place }
-import ./detouring { expect_run }
+import ./helpers/running { expect_run }
 import ./directory { Name }
 import ./report
 import ./script
-import ./sketch { atlas_of }
+import ./helpers/sketch { atlas_of }
 import ./stamp { Stamp }
 import ./stretch { Offset, Point }
 

@@ -1,4 +1,4 @@
-import ./sketch { atlas_of }
+import ./helpers/sketch { atlas_of }
 
 fn exits_from(atlas: Atlas, label: Str) -> List<Text> {
   park = Park(atlas)

@@ -1,7 +1,6 @@
 // Whole scripts with invisible direction marks in them, played by the real main.
-import server/scenarios { CommandResult, run_command }
-import ./detouring { expect_run }
-import ./main
+import server/scenarios
+import ./helpers/running { expect_run, expect_wrong_script }
 
 const ridge = "devices ann bo\nann: draw ridge gate summit 1200"
 
@@ -29,8 +28,5 @@ test "a mark in a name, or an override in a note, makes the script wrong" with s
     ("ann: split ridge 400 saddle\u{200f}", 3),
     ("ann: note ridge 100..120 \u{200f}spring\nann: note ridge 200..220 \u{202e}spring", 4),
   )
-  scenarios.run(main.main, autostart: false, files: [], () => {
-    stderr = "trails: line {number}: the line has a control character\n"
-    expect run_command("", input: "{ridge}\n{lines}") == CommandResult { exit_code: 2, stderr }
-  })
+  expect_wrong_script("{ridge}\n{lines}", "line {number}: the line has a control character")
 }

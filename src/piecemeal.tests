@@ -1,6 +1,6 @@
 // Whole scripts in which hikers change a path bit by bit, played by the real main.
 import server/scenarios
-import ./detouring { expect_run }
+import ./helpers/running { expect_run }
 
 test "a path is resurveyed from its far end, and then redrawn across a junction" with scenarios {
   script = """

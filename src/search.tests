@@ -1,4 +1,4 @@
-import ./sketch { atlas_of }
+import ./helpers/sketch { atlas_of }
 
 // The best walk for the one leg of the route `up`. A star marks each piece of a detour.
 fn best(edits: [Str]) -> Text {

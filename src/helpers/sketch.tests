@@ -1,7 +1,7 @@
 // Makes small networks for tests.
-import ./atlas { Atlas }
-import ./script
-import ./stamp { Stamp }
+import ../atlas { Atlas }
+import ../script
+import ../stamp { Stamp }
 
 // The atlas after one hiker has made these edits, which are written as in a script.
 pub fn atlas_of(edits: [Str]) -> Atlas {
