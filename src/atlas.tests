@@ -1,16 +1,10 @@
+import ./helpers/sketch { atlas_of }
 import ./stretch { Span }
 
 const ridge = Name { word: "ridge", author: "ann" }
 const spur = Name { word: "spur", author: "bo" }
 
-fn atlas_with_ridge() -> Atlas {
-  var atlas = Atlas()
-  atlas.apply(
-    Stamp { time: 1, author: "ann" },
-    :draw("ridge", 1000, :new_junction("gate"), :new_junction("summit")),
-  )
-  atlas
-}
+fn atlas_with_ridge() -> Atlas { atlas_of(["draw ridge gate summit 1000"]) }
 
 fn Atlas.split_ridge(edit self, author: Str, point: Point, word: Str) {
   @apply(Stamp { time: 2, author }, :split(Place { path: ridge, point }, word))

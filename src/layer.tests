@@ -1,5 +1,7 @@
+import ./helpers/sketch { stamp }
+
 fn patch(low: Point, high: Point, time: Int, value: Bool) -> Patch<Bool> {
-  Patch { stretch: Stretch { low, high }, stamp: Stamp { time, author: "ann" }, value }
+  Patch { stretch: Stretch { low, high }, stamp: stamp(time), value }
 }
 
 test "a patch is cut by a later one, and joined up over the earlier ones" {

@@ -1,7 +1,6 @@
 import random
+import ./helpers/sketch { stamp }
 import ./stretch { Offset }
-
-fn stamp(time: Int) -> Stamp { Stamp { time, author: "ann" } }
 
 fn Markings.met(self, from: Point, to: Point) -> List<Text> {
   @along(Span { from, to })

@@ -5,8 +5,7 @@ import ./change { Change, Place }
 import ./helpers/running { expect_run }
 import ./directory { Name }
 import ./report
-import ./script
-import ./helpers/sketch { atlas_of }
+import ./helpers/sketch { atlas_of, request_of }
 import ./stamp { Stamp }
 import ./stretch { Offset, Point }
 
@@ -80,11 +79,7 @@ const hikers: List<Text> = ["ann", "bo", "-", "é.#"]
 const words: List<Text> = ["gap", "gap-", "gate", "#", "|:", "1..2"]
 data Split { hiker: u8, point: u8, word: u8 }
 
-fn change_for(atlas: Atlas, line: Str) -> Change {
-  :request(_, request) =
-    script.parse("devices di\ndi: {line}").lines[0].command else panic("only edits are given")
-  request.to_change(atlas, "di")
-}
+fn change_for(atlas: Atlas, line: Str) -> Change { request_of(line).to_change(atlas, "di") }
 
 fn expect_typeable(atlas: Atlas) {
   ridge = Name { word: "ridge", author: "ann" }

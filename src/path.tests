@@ -1,4 +1,4 @@
-fn stamp(time: Int) -> Stamp { Stamp { time, author: "ann" } }
+import ./helpers/sketch { stamp }
 
 fn Path.legs(self, from: Point, to: Point) -> List<(Point, Point, Int)> {
   @walk(Span { from, to }).map(segment => (segment.span.from, segment.span.to, segment.metres))

@@ -1,30 +1,18 @@
-import ./request { Request, Step }
-import ./stamp { Stamp }
-import ./stretch { Stretch }
-import ./survey { Drawing }
-
-fn atlas_after(requests: [Request]) -> Atlas {
-  var atlas = Atlas()
-  for time, request in requests {
-    atlas.apply(Stamp { time, author: "ann" }, request.to_change(atlas, "ann"))
-  }
-
-  atlas
-}
+import ./helpers/sketch { atlas_of }
 
 test "an empty atlas says so" {
   expect routes(Atlas()) == "no routes\n" and paths(Atlas()) == "no paths\n"
 }
 
 test "a break and a note are measured from the junction that the walker has just left" {
-  atlas = atlas_after([
-    :draw("ridge", "gate", "summit", 1000),
-    :suggest("down", "summit", [Step { path: "ridge", to: "gate" }]),
-    :note("ridge", Stretch { low: 100, high: 110 }, "spring"),
-    :remove("ridge", Stretch { low: 500, high: 650 }, "washed out"),
-    :split("ridge", 400, "saddle"),
-    :reverse("ridge", Stretch { low: 0, high: 400 }),
-    :redraw("ridge", Drawing { stretch: Stretch { low: 600, high: 800 }, metres: 400 }),
+  atlas = atlas_of([
+    "draw ridge gate summit 1000",
+    "suggest down summit ridge gate",
+    "note ridge 100..110 spring",
+    "remove ridge 500..650 washed out",
+    "split ridge 400 saddle",
+    "reverse ridge 0..400",
+    "redraw ridge 600..800 400",
   ])
   expect routes(atlas) == """
     route down by ann: 1200 m, BROKEN
@@ -45,14 +33,14 @@ test "a break and a note are measured from the junction that the walker has just
 }
 
 test "a route is whole again once all of its break is restored" {
-  broken: List<Request> = [
-    :draw("ridge", "gate", "summit", 1000),
-    :suggest("up", "gate", [Step { path: "ridge", to: "summit" }]),
-    :remove("ridge", Stretch { low: 0, high: 20 }, "washed out"),
-    :restore("ridge", Stretch { low: 0.001, high: 20 }),
+  broken: List<Str> = [
+    "draw ridge gate summit 1000",
+    "suggest up gate ridge summit",
+    "remove ridge 0..20 washed out",
+    "restore ridge 0.001..20",
   ]
-  expect routes(atlas_after(broken)).contains("BREAK 0 to 0 m after gate, at 0..0.001")
+  expect routes(atlas_of(broken)).contains("BREAK 0 to 0 m after gate, at 0..0.001")
 
-  mended = broken + [:restore("ridge", Stretch { low: 0, high: 1 })]
-  expect routes(atlas_after(mended)).starts_with("route up by ann: 1000 m, continuous\n")
+  mended = broken + ["restore ridge 0..1"]
+  expect routes(atlas_of(mended)).starts_with("route up by ann: 1000 m, continuous\n")
 }

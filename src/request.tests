@@ -1,42 +1,36 @@
+import ./helpers/sketch { atlas_of }
 import ./stamp { Stamp }
 
 const ridge = Name { word: "ridge", author: "ann" }
 const ring = Name { word: "ring", author: "ann" }
 
 // A ridge from the gate to the summit, and a ring round a lake, each with one split.
-fn park() -> Atlas {
-  var atlas = Atlas()
-  requests: List<Request> = [
-    :draw("ridge", "gate", "summit", 1000),
-    :split("ridge", 400, "saddle"),
-    :draw("ring", "dock", "dock", 600),
-    :split("ring", 100, "beach"),
-  ]
-  for time, request in requests {
-    change = request.to_change(atlas, "ann") catch e { panic("{e.reason}") }
-    atlas.apply(Stamp { time, author: "ann" }, change)
-  }
-
-  atlas
+fn ridge_and_ring() -> Atlas {
+  atlas_of([
+    "draw ridge gate summit 1000",
+    "split ridge 400 saddle",
+    "draw ring dock dock 600",
+    "split ring 100 beach",
+  ])
 }
 
 fn why_refused(request: Request) -> Text {
-  _ = request.to_change(park(), "bo") catch e { return e.reason }
+  _ = request.to_change(ridge_and_ring(), "bo") catch Refusal(e) { return e.reason }
   "accepted"
 }
 
-fn span_of(from: Str, step: Step) -> Text { "{leg(park(), from, step).span}" }
+fn span_of(from: Str, step: Step) -> Text { "{leg(ridge_and_ring(), from, step).span}" }
 
 test "a route is kept as permanent points" {
   steps = [Step { path: "ridge", to: "saddle" }, Step { path: "ridge", to: "summit" }]
-  expect legs(park(), "summit", steps) == [
+  expect legs(ridge_and_ring(), "summit", steps) == [
     Leg { path: ridge, span: Span { from: 1000, to: 400 } },
     Leg { path: ridge, span: Span { from: 400, to: 1000 } },
   ]
 }
 
 test "a ring can be followed either way" {
-  expect leg(park(), "dock", Step { path: "ring", to: "dock" }).path == ring
+  expect leg(ridge_and_ring(), "dock", Step { path: "ring", to: "dock" }).path == ring
   expect span_of("dock", Step { path: "ring", to: "dock" }) == "0..600"
   expect span_of("dock", Step { path: "ring", to: "dock", is_downward: true }) == "600..0"
   expect span_of("beach", Step { path: "ring", to: "dock" }) == "100..600"
@@ -71,7 +65,7 @@ test why_refused {
 }
 
 test "a name that two hikers have used needs its author" {
-  var atlas = park()
+  var atlas = ridge_and_ring()
   atlas.apply(Stamp { time: 2, author: "bo" }, :split(Place { path: ridge, point: 700 }, "saddle"))
   expect junction(atlas, "saddle") fails Refusal {
     reason: "saddle could be saddle@ann or saddle@bo",

@@ -1,10 +1,9 @@
+import ./helpers/sketch { stamp }
 import ./stretch { Offset }
 
 fn drawing(low: Point, high: Point, metres: Metres) -> Drawing {
   Drawing { stretch: Stretch { low, high }, metres }
 }
-
-fn stamp(time: Int) -> Stamp { Stamp { time, author: "ann" } }
 
 fn Survey.between(self, from: Point, to: Point) -> Int { @length(Span { from, to }) }
 
