@@ -218,4 +218,7 @@ chooses by trying every allowed detour. Some scripts are played in km or miles.
 | network, disk, simulation | The simulated world and its faults |
 | script, playback, main | The command |
 | promises, merge, ledger, durability | Rules that are there only to be proved. The lemmas are in src/proofs/ |
+| NAME.tests | The tests of the module NAME.stet |
+| whole_scripts/ | Tests that play whole scripts through the real main, by subject |
 | model/ | The model, and the scripts that are generated from it |
+| helpers/ | What tests share, to start main and to build small atlases |

@@ -1,5 +1,6 @@
-import ./helpers/sketch { atlas_of }
-import ./stretch { Span }
+import ./helpers/sketch { atlas_of, request_of }
+import ./report
+import ./stretch { Offset, Span }
 
 const ridge = Name { word: "ridge", author: "ann" }
 const spur = Name { word: "spur", author: "bo" }
@@ -59,4 +60,37 @@ test "only legs that meet at junctions can be followed" {
   expect atlas.can_follow([on_ridge(0, 400), on_ridge(400, 1000), on_ridge(1000, 0)])
   expect not atlas.can_follow([on_ridge(0, 400), on_ridge(1000, 0)])
   expect not atlas.can_follow([on_ridge(0, 300), on_ridge(300, 1000)])
+}
+
+// With so few hikers, points and words, they clash in every way. Some look like a script's signs.
+const hikers: List<Text> = ["ann", "bo", "-", "é.#"]
+const words: List<Text> = ["gap", "gap-", "gate", "#", "|:", "1..2"]
+data Split { hiker: u8, point: u8, word: u8 }
+
+fn change_for(atlas: Atlas, line: Str) -> Change { request_of(line).to_change(atlas, "di") }
+
+fn expect_typeable(atlas: Atlas) {
+  for line in report.paths(atlas).lines()[1..] {
+    [_, from, "->", to_and_comma, _, "m", "forward", "on", "ridge", span] =
+      line.words().list() else panic("the ridge has only segments")
+    to = to_and_comma.trim_suffix(",")
+    points = span.split_text("..").map(end => Point(Offset.read(end) else panic("it's a point")))
+    (start, end) =
+      (Place { path: ridge, point: points[0] }, Place { path: ridge, point: points[1] })
+    expect change_for(atlas, "draw spur {from} {to} 5")
+      == :draw("spur", 5, :junction(start), :junction(end))
+    expect change_for(atlas, "suggest up {from} ridge {to}") is :suggest(_, [leg])
+      and "{leg.span}" == span
+  }
+}
+
+test "each junction can be typed just as it's printed, whatever has arrived" (splits: List<Split>) {
+  var atlas = atlas_of(["draw ridge gate summit 5"]), used = Set.of([(Text("ann"), Text("gate"))])
+  for i, split in splits {
+    (author, word) = (hikers[split.hiker % hikers.size], words[split.word % words.size])
+    if not used.add((author, word)) { continue }  // A device refuses a word that it has used.
+    place = Place { path: ridge, point: Offset(1 + split.point % 3) }
+    atlas.apply(Stamp { time: 3 + i, author }, :split(place, word))
+    expect_typeable(atlas)
+  }
 }

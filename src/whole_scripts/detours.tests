@@ -1,6 +1,6 @@
 // Whole scripts with `detour` and `reroute`, played by the real main.
 import server/scenarios
-import ./helpers/running { expect_run, expect_wrong_script }
+import ../helpers/running { expect_run, expect_wrong_script }
 
 test "a detour goes by what its device knows, and changes nothing" with scenarios {
   script = """

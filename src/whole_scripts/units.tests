@@ -1,6 +1,6 @@
 // Whole scripts with `--units`, played by the real main.
 import server/scenarios { run_command }
-import ./helpers/running { expect_run, with_tool }
+import ../helpers/running { expect_run, with_tool }
 
 const washout = """
   devices ann bo cy

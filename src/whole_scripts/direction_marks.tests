@@ -1,6 +1,6 @@
 // Whole scripts with invisible direction marks in them, played by the real main.
 import server/scenarios
-import ./helpers/running { expect_run, expect_wrong_script }
+import ../helpers/running { expect_run, expect_wrong_script }
 
 const ridge = "devices ann bo\nann: draw ridge gate summit 1200"
 
