@@ -1,6 +1,6 @@
 // The command's input, options and exit codes. What scripts print is tested in whole_scripts/.
 import server/scenarios { CommandResult, run_command }
-import ./helpers/running { with_tool }
+import ./helpers/running { expect_wrong_script, with_tool }
 
 const washout: [u8] = embed "../examples/washout.trails"
 const washout_output: [u8] = embed "../examples/washout.out"
@@ -70,4 +70,58 @@ test "devices that can't sync aren't shown as agreeing" with scenarios {
     expect run_command("--loss 100 --crash 0", input: ridge)
       == CommandResult { exit_code: 3, stderr: "trails: after the last line: {why}" }
   })
+}
+
+test "a file may have CR LF, and an edit outlasts its device's crash" with scenarios {
+  script = """
+    devices ann bo
+    # Ann's battery dies before she has told anyone of the slide.
+    ann: draw ridge gate summit 1200
+    ann: suggest up gate ridge summit
+    sync
+
+    ann: remove ridge 500..650
+    crash ann
+    ann: note ridge 10..20 lost
+    sync
+    bo: routes
+    restart ann
+
+    """
+  output = """
+    -- routes on bo's device, at line 11
+    route up by ann: 1200 m, continuous
+      1. gate -> summit, 1200 m forward on ridge 0..1200
+
+    -- routes on every device
+    route up by ann: 1200 m, BROKEN
+      1. gate -> summit, 1200 m forward on ridge 0..1200
+           BREAK 500 to 650 m after gate, at 500..650: removed (ann)
+
+    """
+  with_tool(() => {
+    scenarios.write_file("day.trails", script.replace("\n", "\r\n"))
+    result = run_command("day.trails")
+    expect result.exit_code == 1 and result.stdout == output
+    expect result.stderr.starts_with("trails: line 9: refused: ann has crashed")
+  })
+}
+
+test "what was printed before a sync gave up stays printed" with scenarios {
+  with_tool(() => {
+    input = "devices ann bo\nann: draw ridge gate summit 1200\nbo: paths\nsync\nbo: paths\n"
+    result = run_command("--loss 100", input: input)
+    expect result.exit_code == 3 and result.stderr.starts_with("trails: line 4: gave up on syncing")
+    expect result.stdout == "-- paths on bo's device, at line 3\nno paths\n\n"
+  })
+}
+
+test "a wrong stretch on the last line stops the earlier lines too" with scenarios {
+  script = """
+    devices ann
+    ann: draw ridge gate summit 1200
+    ann: paths
+    ann: remove ridge 500...650 washed out
+    """
+  expect_wrong_script(script, "line 4: 500...650 isn't a stretch: expected POINT..POINT")
 }

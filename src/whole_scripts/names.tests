@@ -66,3 +66,25 @@ test "joined names are refused unless each means the same one junction" with sce
     "line 13: refused: x/y can't be a new name, since it has @ or / in it or begins with -",
   ])
 }
+
+test "paths and junctions that were named alike apart need their authors" with scenarios {
+  script = """
+    devices ann bo
+    ann: draw road gate inn 100
+    sync
+    ann: draw lake inn tarn 700
+    bo: draw lake gate tarn 900
+    sync
+    ann: split lake 50 reeds
+    bo: suggest tour tarn@bo lake@bo gate road inn lake@ann tarn@ann
+    """
+  output = """
+    -- routes on every device
+    route tour by bo: 1700 m, continuous
+      1. tarn@bo -> gate, 900 m backward on lake@bo 900..0
+      2. gate -> inn, 100 m forward on road 0..100
+      3. inn -> tarn@ann, 700 m forward on lake@ann 0..700
+
+    """
+  expect_run(script, output, refusals: ["line 7: refused: lake could be lake@ann or lake@bo"])
+}

@@ -36,3 +36,31 @@ test "a path is resurveyed from its far end, and then redrawn across a junction"
     """
   expect_run(script, output)
 }
+
+test "the later of two overlapping redraws wins, and a whole redraw replaces both" with scenarios {
+  script = """
+    devices ann bo
+    ann: draw ridge gate summit 1200
+    ann: split ridge 400 saddle
+    ann: suggest up gate ridge summit
+    sync
+    bo: redraw ridge 400..1200 400
+    ann: redraw ridge 0..600 1200
+    sync
+    ann: routes
+    ann: redraw ridge 0..1200 1200
+    """
+  output = """
+    -- routes on ann's device, at line 9
+    route up by ann: 1200 m, continuous
+      1. gate -> saddle, 800 m forward on ridge 0..400
+      2. saddle -> summit, 400 m forward on ridge 400..1200
+
+    -- routes on every device
+    route up by ann: 1200 m, continuous
+      1. gate -> saddle, 400 m forward on ridge 0..400
+      2. saddle -> summit, 800 m forward on ridge 400..1200
+
+    """
+  expect_run(script, output)
+}

@@ -34,3 +34,38 @@ test "a path that two hikers closed is reopened in parts, but not past a new sli
     """
   expect_run(script, output)
 }
+
+test "a ring's breaks are met in the order of travel, and restored only in part" with scenarios {
+  script = """
+    devices ann
+    ann: draw ring dock dock 1000
+    ann: split ring 100 beach
+    ann: split ring 500 hut
+    ann: remove ring 700..500 flooded
+    ann: remove ring 50..150 mud
+    ann: restore ring 100..150
+    ann: remove ring 90..100.5 log
+    ann: restore ring 100..100.5
+    ann: note ring 450..550 reeds
+    ann: suggest back dock -ring dock
+    ann: suggest short hut ring beach
+    ann: suggest lap beach ring beach
+    """
+  output = """
+    -- routes on every device
+    route back by ann: 1000 m, BROKEN
+      1. dock -> hut, 500 m backward on ring 1000..500
+           BREAK 300 to 500 m after dock, at 700..500: flooded (ann)
+           note 450 to 500 m after dock, at 550..500: reeds (ann)
+      2. hut -> beach, 400 m backward on ring 500..100
+           note 0 to 50 m after hut, at 500..450: reeds (ann)
+      3. beach -> dock, 100 m backward on ring 100..0
+           BREAK 0 to 50 m after beach, at 100..50: mud (ann)
+           BREAK 0 to 10 m after beach, at 100..90: log (ann)
+    route short by ann: 400 m, continuous
+      1. hut -> beach, 400 m backward on ring 500..100
+           note 0 to 50 m after hut, at 500..450: reeds (ann)
+
+    """
+  expect_run(script, output, refusals: ["line 13: refused: ring doesn't lead from beach to beach"])
+}

@@ -291,3 +291,31 @@ test "the help describes the option" with scenarios {
     expect help.contains("--units") and help.contains("metres, kilometres or miles")
   })
 }
+
+test "a split that arrives from another hiker changes only a path's first line" with scenarios {
+  script = """
+    devices ann bo
+    ann: draw ridge gate summit 1010
+    ann: suggest whole gate ridge summit
+    sync
+    bo: split ridge 505 saddle
+    bo: suggest halves gate ridge saddle ridge summit
+    bo: paths
+    """
+  output = """
+    -- paths on bo's device, at line 7
+    path ridge by ann: 1.02 km, continuous
+      1. gate -> saddle, 0.51 km forward on ridge 0..505
+      2. saddle -> summit, 0.51 km forward on ridge 505..1010
+
+    -- routes on every device
+    route halves by bo: 1.02 km, continuous
+      1. gate -> saddle, 0.51 km forward on ridge 0..505
+      2. saddle -> summit, 0.51 km forward on ridge 505..1010
+    route whole by ann: 1.01 km, continuous
+      1. gate -> saddle, 0.51 km forward on ridge 0..505
+      2. saddle -> summit, 0.51 km forward on ridge 505..1010
+
+    """
+  expect_run(script, output, "--units km")
+}
