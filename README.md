@@ -211,7 +211,8 @@ chooses by trying every allowed detour. Some scripts are played in km or miles.
 |-|-|
 | stretch, layer, survey, locator, markings, path | One path: its points, lengths, splits, directions, removals and notes |
 | block_list | The list that keeps those in order, and is quick to change in the middle |
-| stamp, change, directory, route, atlas | Edits, and how they merge into a trail network |
+| directory, junctions | How things are named, and how a junction's names are typed and printed |
+| stamp, change, route, atlas | Edits, and how they merge into a trail network |
 | request, itinerary, report, units | From a hiker's words to permanent points, and back |
 | park, search, detour | The best way round a route's breaks |
 | device, history, journal | The rules that each device follows to sync and to survive a crash |

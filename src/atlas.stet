@@ -4,6 +4,7 @@ part proofs/atlas
 import ./change { Change, End, Leg, Place }
 import ./directory { Directory, Name }
 import ./history { Edit }
+import ./junctions { Junctions }
 import ./merge { draws, is_kept, is_merge_of, is_step, path_of, reroutes, suggests }
 import ./path { Path }
 import ./route { Route }
@@ -15,14 +16,8 @@ pub data Trail { path: Path, start: Place, end: Place }
 
 pub type Atlas {
   pub readonly trails: Directory<Trail> = Directory(),
-  pub readonly junctions: Directory<Place> = Directory(),
+  pub readonly junctions: Junctions = Junctions(),
   pub readonly routes: Directory<Route> = Directory(),
-  // Hikers who split a path at the same point have made one junction, which has each one's name.
-  // The names are in order.
-  junction_names: Map<Place, List<Name>> = Map(),
-  // The words that have been given to different junctions. Hikers who split a path at the same
-  // point may well choose the same word for it too, and then that word isn't ambiguous.
-  ambiguous_words: Set<Text> = Set(),
   pub readonly applied: ProofOnly<List<Edit>> = proof_only([]),
 }
   // Each path is what its edits make it, whatever order they came in.
@@ -153,7 +148,7 @@ pub fn Atlas.apply(edit self, stamp: Stamp, change: Change) {
       @trails.add(name, Trail { path, start: first, end: last })
     }
     :split(place, word) => {
-      @name_junction(Name { word, author: stamp.author }, place)
+      @junctions.add(Name { word, author: stamp.author }, place)
       @trails.at(place.path).path.split(place.point)
     }
     :redraw(name, drawing) => @trails.at(name).path.redraw(stamp, drawing)
@@ -222,20 +217,10 @@ fn Atlas.attach(edit self, end: End, tip: Place) -> Place {
   match end {
     :junction(place) => place
     :new_junction(word) => {
-      @name_junction(Name { word, author: tip.path.author }, tip)
+      @junctions.add(Name { word, author: tip.path.author }, tip)
       tip
     }
   }
-}
-
-fn Atlas.name_junction(edit self, name: Name, place: Place) {
-  if @junctions.any_match(name.word) is some(other) and other != place {
-    @ambiguous_words.add(name.word)
-  }
-
-  @junctions.add(name, place)
-  edit names = @junction_names.get_or_insert(place, [])
-  names.insert(names.partition_point(known => known < name), name)
 }
 
 pub fn Atlas.junction_at(self, path: Name, point: Point) -> Place? {
@@ -261,28 +246,4 @@ pub fn Atlas.points_at(self, path: Name, junction: Place) -> List<Point> {
   }
 
   points
-}
-
-// The junction that a label means, if it means just one. The label may join several names with /,
-// as `junction_label` does, and then each has to mean that junction by itself.
-pub fn Atlas.junction_called(self, label: Str) -> Place? {
-  first = try @junction_named(label.cut('/').0)
-  if label.split('/').all(name => @junction_named(name) == first) { first } else { none }
-}
-
-fn Atlas.junction_named(self, name: Str) -> read Place? {
-  if @ambiguous_words.has(name) { none } else { @junctions.any_match(name) }
-}
-
-pub fn Atlas.junction_label(self, junction: Place) -> Text {
-  var labels = List<Text>()
-  for alike in @junction_names[junction].chunks_by(name => name.word[..]) {
-    if @ambiguous_words.has(alike[0].word) {
-      for name in alike { labels.push(@junctions.label(name)) }
-    } else {
-      labels.push(alike[0].word)
-    }
-  }
-
-  labels.join("/")
 }

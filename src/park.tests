@@ -2,7 +2,7 @@ import ./helpers/sketch { atlas_of }
 
 fn exits_from(atlas: Atlas, label: Str) -> List<Text> {
   park = Park(atlas)
-  place = atlas.junction_called(label) else panic("the junction is known")
+  :junction(place) = atlas.junctions.meaning(label) else panic("the junction is known")
   park.exits[park.junction_at(atlas, place.path, place.point)].map(exit => {
     path = park.paths[exit.path]
     expect exit.to == park.junction_at(atlas, path, exit.span.to)

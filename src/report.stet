@@ -125,5 +125,5 @@ fn sighting_lines(
 }
 
 fn junction_label(atlas: Atlas, path: Name, point: Point) -> Text {
-  atlas.junction_label(atlas.junction_at(path, point) else panic("a segment ends at junctions"))
+  atlas.junctions.label(atlas.junction_at(path, point) else panic("a segment ends at junctions"))
 }

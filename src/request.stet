@@ -80,11 +80,11 @@ pub fn Request.to_change(self, atlas: Atlas, author: Str) -> Change {
       name = path_reaching(atlas, path, point)
       if atlas.junction_at(name, point) is some(there) {
         fail refusal(
-          "{path} already has the junction {atlas.junction_label(there)} at {point_text(point)}"
+          "{path} already has the junction {atlas.junctions.label(there)} at {point_text(point)}"
         )
       }
 
-      :split(Place { path: name, point }, unused(atlas.junctions, "junction", junction))
+      :split(Place { path: name, point }, unused(atlas.junctions.places, "junction", junction))
     }
     :redraw(path, drawing) => :redraw(path_reaching(atlas, path, drawing.stretch.high), drawing)
     :reverse(path, stretch) => reversal(atlas, path, stretch)
@@ -135,29 +135,29 @@ fn path_reaching(atlas: Atlas, label: Str, point: Point) -> Name {
 }
 
 fn junction(atlas: Atlas, label: Str) -> Place {
-  atlas.junction_called(label) else fail unclear_junction(atlas, label)
-}
+  claim if succeeds { atlas.junctions.meaning(label) == :junction(result) }
 
-// Blames the first of the label's names that doesn't mean the same one junction as those before it.
-fn unclear_junction(atlas: Atlas, label: Str) -> Refusal {
-  first = label.cut('/').0
-  for name in label.split('/') {
-    if name.is_empty() { return refusal("{label} has an empty name in it") }
-    place = atlas.junction_called(name) else return unclear(atlas.junctions, "junction", name)
-    if place != atlas.junction_called(first) {
-      return refusal("{first} and {name} are different junctions")
-    }
+  match atlas.junctions.meaning(label) {
+    :junction(place) => place
+    :unused => fail unclear(atlas.junctions.places, "junction", label)
+    :unclear(name) => fail unclear(atlas.junctions.places, "junction", name)
+    :has_empty_name => fail refusal("{label} has an empty name in it")
+    :different(first, other) => fail refusal("{first} and {other} are different junctions")
   }
-
-  panic("names that all mean one junction aren't refused")
 }
 
 fn path_end(atlas: Atlas, label: Str) -> End {
-  if not label.has('/') and atlas.junctions.matches(label).is_empty() {
-    :new_junction(unused(atlas.junctions, "junction", label))
+  if atlas.junctions.meaning(label) is :unused {
+    :new_junction(unused(atlas.junctions.places, "junction", label))
   } else {
     :junction(junction(atlas, label))
   }
+}
+
+// Whether the label means the junction at this point of the path.
+spec fn is_label_at(atlas: Atlas, label: Str, path: Name, point: Point) -> Bool {
+  junction_on(atlas.trails, path, point) is some(place)
+    and atlas.junctions.meaning(label) == :junction(place)
 }
 
 fn reversal(atlas: Atlas, label: Str, part: Stretch?) -> Change {
@@ -195,9 +195,7 @@ fn legs(atlas: Atlas, start: Str, steps: [Step]) -> List<Leg> {
 
   var found = List<Leg>(), from = start
   for step in steps {
-    invariant if found.last() is some(last) {
-      junction_on(atlas.trails, last.path, last.span.to) == atlas.junction_called(from)
-    }
+    invariant if found.last() is some(last) { is_label_at(atlas, from, last.path, last.span.to) }
 
     found.push(leg(atlas, from, step))
     from = step.to
@@ -210,8 +208,8 @@ fn leg(atlas: Atlas, from: Str, step: Step) -> Leg {
   claim if succeeds {
     is_on_network(atlas.trails, result)
       and not result.is_detour
-      and junction_on(atlas.trails, result.path, result.span.from) == atlas.junction_called(from)
-      and junction_on(atlas.trails, result.path, result.span.to) == atlas.junction_called(step.to)
+      and is_label_at(atlas, from, result.path, result.span.from)
+      and is_label_at(atlas, step.to, result.path, result.span.to)
   }
 
   path = find(atlas.trails, "path", step.path)
