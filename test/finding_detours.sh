@@ -1,8 +1,7 @@
 #!/bin/sh
 # Finds detours in a park of 25,000 paths. Each run takes well under a second. A search of
 # the whole park from each junction of a leg, or for each leg of a route, would exceed the limit.
-ulimit -t 10
-status=0
+. "$(dirname "$0")/timing.inc"
 
 # A ridge has 5,000 segments of 100 m. A grid of 100 m paths runs beside it, three deep, and a rung
 # of 50 m joins it to each of the ridge's junctions. Takes what's removed, whether the route names
@@ -25,14 +24,11 @@ check() {
     printf "ann: suggest up r0"
     for (i = (named == "every" ? 1 : n); i <= n; i++) printf " ridge r%d", i
     print "\nann: detour up\nann: reroute up"
-  }' > park.trails
+  }' > script.trails
 
-  if ! "$PROGRAM" park.trails --crash 0 > routes.txt 2> errors.txt ||
-    ! grep -qx "route up by ann: $3 m, continuous" routes.txt ||
-    ! grep -qx "route up by ann, rerouted by ann: $3 m, continuous" routes.txt; then
-    echo "too slow or wrong: $1 removed, naming $2"
-    status=1
-  fi
+  expect_within "$1 removed, naming $2" 10 --crash 0
+  expect_lines 1 "^route up by ann: $3 m, continuous\$"
+  expect_lines 1 "^route up by ann, rerouted by ann: $3 m, continuous\$"
 }
 
 check last ends 500100

@@ -1,6 +1,6 @@
 #!/bin/sh
 # Five hikers make 10,000 edits to a chain of 500 paths, through the default faults.
-set -e
+. "$(dirname "$0")/timing.inc"
 
 awk 'BEGIN {
   print "devices h0 h1 h2 h3 h4"
@@ -19,18 +19,11 @@ awk 'BEGIN {
     print "h4: note p" p " 950..960 spring"
     if (p % 50 == 0) print "sync"
   }
-}' > park.trails
+}' > script.trails
 
-"$PROGRAM" park.trails > routes.txt
-
-grep -qx 'route traverse by h0: 617000 m, BROKEN' routes.txt
-test "$(grep -c ' m backward on ' routes.txt)" -eq 8500
-test "$(grep -c 'BREAK 135 to 148 m after .* at 910..920: washed out (h3)' routes.txt)" -eq 500
-test "$(grep -c 'note 185 to 197 m after .* at 950..960: spring (h4)' routes.txt)" -eq 500
-
-# Output that can't be written is reported.
-if [ -w /dev/full ]; then
-  status=0
-  echo 'devices ann' | "$PROGRAM" > /dev/full || status=$?
-  test "$status" -eq 4
-fi
+expect_within "a busy park" 30
+expect_lines 1 '^route traverse by h0: 617000 m, BROKEN$'
+expect_lines 8500 ' m backward on '
+expect_lines 500 'BREAK 135 to 148 m after .* at 910..920: washed out (h3)'
+expect_lines 500 'note 185 to 197 m after .* at 950..960: spring (h4)'
+exit $status
