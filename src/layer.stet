@@ -178,35 +178,3 @@ pub proof fn covers_once<T>(layer: Layer<T>, whole: Stretch, ground: Point) {
   row_covers_once(layer.patches.items, ground)
   top_is_covered(layer.patches.items, ground)
 }
-
-// What's on top at this ground once each of `news` has been painted, in that order.
-pub spec fn repainted_by_all<T>(top: (Stamp, T)?, news: [Patch<T>], ground: Point) -> (Stamp, T)? {
-  last = news.last() else return top
-  repainted(repainted_by_all(top, news[..news.size - 1], ground), last, ground)
-}
-
-// Whether the lists have the same patches, in any order, and no edit gives one ground two values.
-pub spec fn are_same_edits<T>(a: [Patch<T>], b: [Patch<T>]) -> Bool {
-  (every x in a {
-    any y in b { identical(x, y) }
-  })
-    and (every y in b {
-      any x in a { identical(x, y) }
-    })
-    and every x in a {
-      every y in a {
-        if x.stamp == y.stamp and x.stretch.overlap(y.stretch) is not none {
-          identical(x.value, y.value)
-        }
-      }
-    }
-}
-
-// The order in which patches arrive makes no difference, however many there are.
-pub proof fn order_is_ignored<T>(top: (Stamp, T)?, a: [Patch<T>], b: [Patch<T>], ground: Point) {
-  require are_same_edits(a, b)
-  claim identical(repainted_by_all(top, a, ground), repainted_by_all(top, b, ground))
-
-  latest_wins(top, a, ground)
-  latest_wins(top, b, ground)
-}

@@ -1,5 +1,19 @@
-// The spec's rules about splits, reversals, removals and reroutes, in its own terms. The program
-// never calls these functions. Each is proved to return true, whatever it's given.
+// The rules that must always hold, by their numbers in NOTES.md, and the claims that carry each.
+// The program never calls anything here. A `fn` tries something on a copy, and is proved to return
+// true. A `proof fn` returns nothing, and its claims are the promise.
+//
+// 1. A split changes no route: `split_keeps_every_route` and `split_keeps_printed_length`.
+//    `split_keeps_forward` is about any walk along a path.
+// 2. Two splits both take effect: `two_splits_cut_every_route`. That they leave no gap or overlap
+//    is a claim of `itinerary.of_route`.
+// 3. A break is shown just where ground is removed: the claims of `itinerary.of_route` and
+//    `report.route`. `removal_breaks_the_walk` is about any walk along a path.
+// 4. Routes and notes stay on their ground: `only_a_reroute_moves_a_route`, `latest_reroute_wins`,
+//    `unmoved_until_rerouted`, `reversal_keeps_the_walk`, and for notes, `itinerary.of_route`.
+// 5. The order of edits doesn't matter: `same_edits_same_network`.
+//
+// The claims for rule 6 are in device, history, ledger, journal and durability, and those for rule
+// 7 are on `detour.walk` and `Request.to_change`. The later rules are only tested.
 import ./atlas { Atlas }
 import ./change { Leg, Place }
 import ./directory { Name }
@@ -10,84 +24,8 @@ import ./merge { are_alike, have_same_edits }
 import ./path { Path }
 import ./report { rounded_length }
 import ./stamp { Stamp }
-import ./stretch { Point, Span, Stretch, is_walk_of }
+import ./stretch { Point, Span, Stretch }
 import ./units { Units }
-
-pub fn split_keeps_length(path: Path, point: Point, leg: Span) -> Bool {
-  claim result
-
-  var after = copy path
-  after.split(point)
-  after.walk(leg).sum(segment => segment.metres) == path.walk(leg).sum(segment => segment.metres)
-}
-
-pub fn split_keeps_direction(path: Path, point: Point, leg: Span) -> ProofOnly<Bool> {
-  claim result
-
-  var after = copy path
-  after.split(point)
-  segments = after.walk(leg)
-  proof_only(is_walk_of(segments.map(segment => segment.span), leg))
-}
-
-// A segment that was `forward` is still `forward` on both sides of a split, and so for `backward`.
-pub fn split_keeps_forward(path: Path, point: Point, leg: Span, ground: Point) -> Bool {
-  require path.whole.includes(leg.stretch()) and leg.stretch().covers(ground)
-  claim result
-
-  var after = copy path
-  after.split(point)
-  is_forward_at(after, leg, ground) == is_forward_at(path, leg, ground)
-}
-
-// What the walk's segment on this ground is called.
-fn is_forward_at(path: Path, leg: Span, ground: Point) -> Bool {
-  require path.whole.includes(leg.stretch()) and leg.stretch().covers(ground)
-  claim result == (path.rises_at(ground) == leg.is_rising())
-
-  there = path.walk(leg).first_where(segment => segment.span.stretch().covers(ground))
-    else panic("a walk has no gap")
-  path.is_forward(there.span)
-}
-
-pub fn two_splits_both_take_effect(path: Path, first: Point, second: Point, leg: Span) -> Bool {
-  claim result
-
-  var after = copy path
-  after.split(first)
-  after.split(second)
-  after.walk(leg).all(segment => not segment.span.passes(first) and not segment.span.passes(second))
-}
-
-pub fn reversal_keeps_the_walk(path: Path, stamp: Stamp, reversed: [Span], leg: Span) -> Bool {
-  claim result
-
-  var after = copy path
-  after.orient(stamp, reversed)
-  after.walk(leg) == path.walk(leg)
-}
-
-// Nobody is sent over removed ground without a warning, wherever the path is split.
-pub fn removal_breaks_the_walk(
-  path: Path,
-  stamp: Stamp,
-  removed: Stretch,
-  point: Point,
-  leg: Span,
-  ground: Point,
-) -> Bool {
-  require removed.covers(ground) and leg.stretch().covers(ground)
-  claim result
-
-  var after = copy path
-  after.remove(stamp, removed, "washed out")
-  after.split(point)
-  segments = after.walk(leg)
-  prove segments.count(segment => segment.span.stretch().covers(ground)) == 1
-  there = segments.first_where(segment => segment.span.stretch().covers(ground)) else return false
-  prove shows(there.breaks, stamp, ground)
-  there.breaks.any(seen => seen.span.stretch().covers(ground))
-}
 
 // When a split arrives, each route has the length that it had, follows the same legs the same way,
 // and is broken only if it was. Its new segments have the directions, breaks and notes that their
@@ -144,6 +82,26 @@ pub fn split_keeps_printed_length(
   proof_only(rounded_length(after, are, units) == rounded_length(atlas, were, units))
 }
 
+// A segment that was `forward` is still `forward` on both sides of a split, and so for `backward`.
+pub fn split_keeps_forward(path: Path, point: Point, leg: Span, ground: Point) -> Bool {
+  require path.whole.includes(leg.stretch()) and leg.stretch().covers(ground)
+  claim result
+
+  var after = copy path
+  after.split(point)
+  is_forward_at(after, leg, ground) == is_forward_at(path, leg, ground)
+}
+
+// What the walk's segment on this ground is called.
+fn is_forward_at(path: Path, leg: Span, ground: Point) -> Bool {
+  require path.whole.includes(leg.stretch()) and leg.stretch().covers(ground)
+  claim result == (path.rises_at(ground) == leg.is_rising())
+
+  there = path.walk(leg).first_where(segment => segment.span.stretch().covers(ground))
+    else panic("a walk has no gap")
+  path.is_forward(there.span)
+}
+
 // After two hikers' splits have arrived, no route's segment runs through either.
 pub fn two_splits_cut_every_route(
   atlas: Atlas,
@@ -167,6 +125,28 @@ pub fn two_splits_cut_every_route(
       place => stage.path != place.path or not stage.segment.span.passes(place.point)
     )
   })
+}
+
+// Nobody is sent over removed ground without a warning, wherever the path is split.
+pub fn removal_breaks_the_walk(
+  path: Path,
+  stamp: Stamp,
+  removed: Stretch,
+  point: Point,
+  leg: Span,
+  ground: Point,
+) -> Bool {
+  require removed.covers(ground) and leg.stretch().covers(ground)
+  claim result
+
+  var after = copy path
+  after.remove(stamp, removed, "washed out")
+  after.split(point)
+  segments = after.walk(leg)
+  prove segments.count(segment => segment.span.stretch().covers(ground)) == 1
+  there = segments.first_where(segment => segment.span.stretch().covers(ground)) else return false
+  prove shows(there.breaks, stamp, ground)
+  there.breaks.any(seen => seen.span.stretch().covers(ground))
 }
 
 // No edit but its own reroute moves a route, or turns it round, or changes which parts are detours.
@@ -204,6 +184,14 @@ pub proof fn unmoved_until_rerouted(atlas: Atlas, name: Name) {
   claim if atlas.routes.get(name) is some(route) {
     route.legs() == route.suggested and route.rerouted_by() is none
   }
+}
+
+pub fn reversal_keeps_the_walk(path: Path, stamp: Stamp, reversed: [Span], leg: Span) -> Bool {
+  claim result
+
+  var after = copy path
+  after.orient(stamp, reversed)
+  after.walk(leg) == path.walk(leg)
 }
 
 // Atlases that have had the same edits, in whatever orders, have the same routes and paths.

@@ -29,29 +29,6 @@ proof fn top_of_row<T>(row: [Patch<T>], ground: Point) {
   if row.size > 0 { top_of_row(row[..row.size - 1], ground) }
 }
 
-// The winner is as late as any patch on the ground, and is one of them unless all are older.
-proof fn latest_wins<T>(top: (Stamp, T)?, news: [Patch<T>], ground: Point) {
-  spec winner = repainted_by_all(top, news, ground)
-  claim (winner is none) == (top is none)
-  claim if winner is some((stamp, value)) and top is some((first, _)) {
-    not first > stamp
-      and (every new in news {
-        if new.stretch.covers(ground) { not new.stamp > stamp }
-      })
-      and if every new in news {
-        if new.stretch.covers(ground) { first > new.stamp }
-      } {
-        identical(winner, top)
-      } else {
-        any new in news {
-          new.stretch.covers(ground) and new.stamp == stamp and identical(new.value, value)
-        }
-      }
-  }
-
-  if news.size > 0 { latest_wins(top, news[..news.size - 1], ground) }
-}
-
 proof fn top_of_joined<T>(a: [Patch<T>], b: [Patch<T>], ground: Point) {
   claim top_of(a + b, ground) == (top_of(b, ground) else top_of(a, ground))
 }
