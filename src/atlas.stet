@@ -1,7 +1,7 @@
 // The trail network as one device knows it: its paths, junctions and routes.
 part proofs/atlas
 
-import ./change { Change, End, Leg, Place }
+import ./change { Change, End, Piece, Place }
 import ./directory { Directory, Name }
 import ./history { Edit }
 import ./junctions { Junctions }
@@ -53,7 +53,7 @@ pub type Atlas {
   // Every route is continuous, whatever has been done to its paths.
   claim every name: Name {
     if @routes.get(name) is some(route) {
-      legs_meet(@trails, route.suggested) and legs_meet(@trails, route.legs())
+      pieces_meet(@trails, route.suggested) and pieces_meet(@trails, route.walk())
     }
   }
 
@@ -65,19 +65,19 @@ pub spec fn junction_on(trails: Directory<Trail>, path: Name, point: Point) -> P
   if trail.path.splits.items.has(point) { Place { path, point } } else { none }
 }
 
-// Whether the leg is on a known path, and runs between two of its junctions.
-pub spec fn is_on_network(trails: Directory<Trail>, leg: Leg) -> Bool {
-  trails.get(leg.path) is some(trail)
-    and trail.path.whole.includes(leg.span.stretch())
-    and junction_on(trails, leg.path, leg.span.from) is not none
-    and junction_on(trails, leg.path, leg.span.to) is not none
+// Whether the piece is on a known path, and runs between two of its junctions.
+pub spec fn is_on_network(trails: Directory<Trail>, piece: Piece) -> Bool {
+  trails.get(piece.path) is some(trail)
+    and trail.path.whole.includes(piece.span.stretch())
+    and junction_on(trails, piece.path, piece.span.from) is not none
+    and junction_on(trails, piece.path, piece.span.to) is not none
 }
 
-// Whether each leg starts at the junction where the one before it ends.
-pub spec fn legs_meet(trails: Directory<Trail>, legs: [Leg]) -> Bool {
-  (every leg in legs { is_on_network(trails, leg) }) and every i in 1..legs.size {
-    junction_on(trails, legs[i - 1].path, legs[i - 1].span.to)
-      == junction_on(trails, legs[i].path, legs[i].span.from)
+// Whether each piece starts at the junction where the one before it ends.
+pub spec fn pieces_meet(trails: Directory<Trail>, pieces: [Piece]) -> Bool {
+  (every piece in pieces { is_on_network(trails, piece) }) and every i in 1..pieces.size {
+    junction_on(trails, pieces[i - 1].path, pieces[i - 1].span.to)
+      == junction_on(trails, pieces[i].path, pieces[i].span.from)
   }
 }
 
@@ -160,9 +160,9 @@ pub fn Atlas.apply(edit self, stamp: Stamp, change: Change) {
       if not @can_follow(legs) { panic("a route arrives after its paths and junctions") }
       @routes.add(Name { word, author: stamp.author }, Route { suggested: legs })
     }
-    :reroute(name, legs) => {
-      if not @can_follow(legs) { panic("a reroute arrives after its paths and junctions") }
-      @routes.at(name).reroute(stamp, legs)
+    :reroute(name, walk) => {
+      if not @can_follow(walk) { panic("a reroute arrives after its paths and junctions") }
+      @routes.at(name).reroute(stamp, walk)
     }
   }
 
@@ -184,27 +184,27 @@ pub fn Atlas.apply(edit self, stamp: Stamp, change: Change) {
     }
   }
 
-  prove every legs: List<Leg> {
-    if legs_meet(before, legs) { legs_meet(@trails, legs) }
+  prove every pieces: List<Piece> {
+    if pieces_meet(before, pieces) { pieces_meet(@trails, pieces) }
   } by {
-    legs_still_meet(@trails, before, legs)
+    pieces_still_meet(@trails, before, pieces)
   }
 
   @applied = proof_only(@applied + [new])
 }
 
-pub fn Atlas.is_open(self, leg: Leg) -> Bool { @trails.at(leg.path).path.is_open(leg.span) }
+pub fn Atlas.is_open(self, piece: Piece) -> Bool { @trails.at(piece.path).path.is_open(piece.span) }
 
-pub fn Atlas.can_follow(self, legs: [Leg]) -> Bool {
-  claim result == legs_meet(@trails, legs)
+pub fn Atlas.can_follow(self, pieces: [Piece]) -> Bool {
+  claim result == pieces_meet(@trails, pieces)
 
-  for i, leg in legs {
-    invariant legs_meet(@trails, legs[..i])
+  for i, piece in pieces {
+    invariant pieces_meet(@trails, pieces[..i])
 
-    if not @trails.at(leg.path).path.whole.includes(leg.span.stretch()) { return false }
-    start = @junction_at(leg.path, leg.span.from)
-    if start is none or @junction_at(leg.path, leg.span.to) is none { return false }
-    if i > 0 and start != @junction_at(legs[i - 1].path, legs[i - 1].span.to) { return false }
+    if not @trails.at(piece.path).path.whole.includes(piece.span.stretch()) { return false }
+    start = @junction_at(piece.path, piece.span.from)
+    if start is none or @junction_at(piece.path, piece.span.to) is none { return false }
+    if i > 0 and start != @junction_at(pieces[i - 1].path, pieces[i - 1].span.to) { return false }
   }
 
   true

@@ -10,7 +10,7 @@ fn Atlas.split_ridge(edit self, author: Str, point: Point, word: Str) {
   @apply(Stamp { time: 2, author }, :split(Place { path: ridge, point }, word))
 }
 
-fn on_ridge(from: Point, to: Point) -> Leg { Leg { path: ridge, span: Span { from, to } } }
+fn on_ridge(from: Point, to: Point) -> Piece { Piece { path: ridge, span: Span { from, to } } }
 
 fn Atlas.label_at(self, path: Name, point: Point) -> Text? {
   @junctions.label(try @junction_at(path, point))
@@ -53,7 +53,7 @@ test "two splits with one point and one name make one plain junction" {
   expect atlas.junctions.meaning("saddle") == :junction(Place { path: ridge, point: 400 })
 }
 
-test "only legs that meet at junctions can be followed" {
+test "only pieces that meet at junctions can be followed" {
   var atlas = atlas_with_ridge()
   atlas.split_ridge("bo", 400, "saddle")
   expect atlas.can_follow([on_ridge(0, 400), on_ridge(400, 1000), on_ridge(1000, 0)])

@@ -11,8 +11,10 @@ pub data Place { path: Name, point: Point }
 // Where a new path starts or ends.
 pub type End = new_junction(word: Text) | junction(Place)
 
-// A walk along one path, between two junctions. Detours cut a suggested leg into several of these.
-pub data Leg { path: Name, span: Span, is_detour: Bool = false }
+// A part of a walk that goes along one path, between two junctions. A *leg* is a piece of a route
+// as it was first suggested, so it runs from one junction that the route's hiker named to the next.
+// Detours replace a leg with several pieces, which aren't legs.
+pub data Piece { path: Name, span: Span, is_detour: Bool = false }
 
 pub type Change =
   | draw(word: Text, metres: Metres, start: End, end: End)
@@ -22,5 +24,5 @@ pub type Change =
   | remove(path: Name, stretch: Stretch, reason: Text)
   | restore(path: Name, stretch: Stretch, seen: List<Stamp>)
   | note(path: Name, stretch: Stretch, text: Text)
-  | suggest(word: Text, legs: List<Leg>)
-  | reroute(route: Name, legs: List<Leg>)
+  | suggest(word: Text, legs: List<Piece>)
+  | reroute(route: Name, walk: List<Piece>)

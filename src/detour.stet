@@ -1,18 +1,18 @@
 // The best way to walk a route, round whatever breaks a device knows of.
 part proofs/detour
 
-import ./atlas { Atlas, junction_on, legs_meet }
-import ./change { Leg }
+import ./atlas { Atlas, junction_on, pieces_meet }
+import ./change { Piece }
 import ./directory { Name }
 import ./itinerary { uses_removed_ground }
 import ./park { Park }
 import ./search
 
 // Whether `pieces` lead from the leg's first junction to its last, with no gap or removed ground.
-spec fn is_way_round(atlas: Atlas, pieces: [Leg], leg: Leg) -> Bool {
+spec fn is_way_round(atlas: Atlas, pieces: [Piece], leg: Piece) -> Bool {
   first = pieces.first() else return false
   last = pieces[pieces.size - 1]
-  legs_meet(atlas.trails, pieces)
+  pieces_meet(atlas.trails, pieces)
     and (every piece in pieces { not uses_removed_ground(atlas, piece) })
     and junction_on(atlas.trails, first.path, first.span.from)
       == junction_on(atlas.trails, leg.path, leg.span.from)
@@ -20,13 +20,13 @@ spec fn is_way_round(atlas: Atlas, pieces: [Leg], leg: Leg) -> Bool {
       == junction_on(atlas.trails, leg.path, leg.span.to)
 }
 
-spec fn stands_for(atlas: Atlas, pieces: [Leg], leg: Leg) -> Bool {
+spec fn stands_for(atlas: Atlas, pieces: [Piece], leg: Piece) -> Bool {
   pieces == [leg] or (uses_removed_ground(atlas, leg) and is_way_round(atlas, pieces, leg))
 }
 
 // Whether `pieces` are each of `legs` in turn, either as it is or, if it's broken, by a way round.
 // So they reach each junction that the legs' hiker named, in order.
-pub spec fn is_mending_of(atlas: Atlas, pieces: [Leg], legs: [Leg]) -> Bool {
+pub spec fn is_mending_of(atlas: Atlas, pieces: [Piece], legs: [Piece]) -> Bool {
   leg = legs.last() else return pieces.is_empty()
   any cut in 0..pieces.size {
     is_mending_of(atlas, pieces[..cut], legs[..legs.size - 1])
@@ -35,8 +35,8 @@ pub spec fn is_mending_of(atlas: Atlas, pieces: [Leg], legs: [Leg]) -> Bool {
 }
 
 // Starts afresh from the route as it was first suggested, and mends each leg by itself.
-pub fn walk(atlas: Atlas, route: Name) -> List<Leg> {
-  claim legs_meet(atlas.trails, result)
+pub fn walk(atlas: Atlas, route: Name) -> List<Piece> {
+  claim pieces_meet(atlas.trails, result)
   claim atlas.routes.get(route) is some(found)
     and is_mending_of(atlas, result, found.suggested)
     and every piece in result {
@@ -44,16 +44,16 @@ pub fn walk(atlas: Atlas, route: Name) -> List<Leg> {
     }
 
   legs = atlas.routes.at(route).suggested
-  prove legs_meet(atlas.trails, legs)
+  prove pieces_meet(atlas.trails, legs)
   if legs.all(leg => atlas.is_open(leg)) {
     proof unchanged_is_mending(atlas, legs)
     return legs
   }
 
   park = Park(atlas)
-  var mended = List<Leg>()
+  var mended = List<Piece>()
   for i, leg in legs {
-    invariant legs_meet(atlas.trails, mended) and is_mending_of(atlas, mended, legs[..i])
+    invariant pieces_meet(atlas.trails, mended) and is_mending_of(atlas, mended, legs[..i])
     invariant every piece in mended { legs.has(piece) or not uses_removed_ground(atlas, piece) }
     invariant if mended.last() is some(last) {
       i > 0
@@ -62,7 +62,7 @@ pub fn walk(atlas: Atlas, route: Name) -> List<Leg> {
     }
 
     pieces = mend(atlas, park, leg)
-    proof itinerary.joined_legs_meet(atlas, mended, pieces)
+    proof itinerary.joined_pieces_meet(atlas, mended, pieces)
     proof one_more_leg(atlas, mended, legs[..i], pieces, leg)
     mended.append(pieces)
   }
@@ -71,7 +71,7 @@ pub fn walk(atlas: Atlas, route: Name) -> List<Leg> {
 }
 
 // A leg that's unbroken, or that no detours can clear, stays as it is.
-fn mend(atlas: Atlas, park: Park, leg: Leg) -> List<Leg> {
+fn mend(atlas: Atlas, park: Park, leg: Piece) -> List<Piece> {
   claim stands_for(atlas, result, leg)
 
   if atlas.is_open(leg) { return [leg] }
@@ -80,7 +80,7 @@ fn mend(atlas: Atlas, park: Park, leg: Leg) -> List<Leg> {
   pieces
 }
 
-fn can_replace(atlas: Atlas, pieces: [Leg], leg: Leg) -> Bool {
+fn can_replace(atlas: Atlas, pieces: [Piece], leg: Piece) -> Bool {
   claim result == is_way_round(atlas, pieces, leg)
 
   first = pieces.first() else return false

@@ -1,8 +1,8 @@
 import ./helpers/sketch { atlas_of }
 import ./stretch { Point, Span }
 
-fn along(word: Str, from: Point, to: Point) -> Leg {
-  Leg { path: Name { word, author: "ann" }, span: Span { from, to } }
+fn along(word: Str, from: Point, to: Point) -> Piece {
+  Piece { path: Name { word, author: "ann" }, span: Span { from, to } }
 }
 
 test "the check refuses a walk that has a gap or a break, or that starts or ends elsewhere" {
@@ -17,6 +17,6 @@ test "the check refuses a walk that has a gap or a break, or that starts or ends
   (low, bypass, high) = (along("ridge", 0, 300), along("bypass", 0, 50), along("ridge", 600, 900))
   expect can_replace(atlas, [low, bypass, high], leg)
 
-  wrong: List<List<Leg>> = [[], [leg], [low, high], [low, bypass], [bypass, high]]
+  wrong: List<List<Piece>> = [[], [leg], [low, high], [low, bypass], [bypass, high]]
   for pieces in wrong { expect not can_replace(atlas, pieces, leg) }
 }

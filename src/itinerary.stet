@@ -1,51 +1,51 @@
-// A route as someone would walk it now: its legs, translated into the segments of their paths.
+// A route as someone would walk it now: its pieces, translated into the segments of their paths.
 part proofs/itinerary
 
-import ./atlas { Atlas, is_on_network, is_split_of, junction_on, legs_meet }
-import ./change { Leg, Place }
+import ./atlas { Atlas, is_on_network, is_split_of, junction_on, pieces_meet }
+import ./change { Piece, Place }
 import ./directory { Name }
 import ./path { Path, Segment }
 import ./stretch { Point, Span, is_walk_of }
 
 pub data Stage { path: Name, segment: Segment, is_forward: Bool, is_detour: Bool = false }
 
-pub fn Stage.leg(self) -> Leg {
-  Leg { path: @path, span: @segment.span, is_detour: @is_detour }
+pub fn Stage.piece(self) -> Piece {
+  Piece { path: @path, span: @segment.span, is_detour: @is_detour }
 }
 
-// Whether `pieces` are `legs` cut smaller: the same ground, in the same order and direction, and
-// with the same parts marked as detours.
-pub spec fn are_pieces_of(pieces: [Leg], legs: [Leg]) -> Bool {
-  piece = pieces.last() else return legs.is_empty()
-  leg = legs.last() else return false
-  (earlier_pieces, earlier_legs) = (pieces[..pieces.size - 1], legs[..legs.size - 1])
-  if piece == leg { return are_pieces_of(earlier_pieces, earlier_legs) }
-  piece.path == leg.path
-    and piece.is_detour == leg.is_detour
-    and piece.span.to == leg.span.to
-    and leg.span.passes(piece.span.from)
+// Whether `cuts` are the pieces of `walk` cut smaller: the same ground, in the same order and
+// direction, and with the same parts marked as detours.
+pub spec fn are_pieces_of(cuts: [Piece], walk: [Piece]) -> Bool {
+  cut = cuts.last() else return walk.is_empty()
+  piece = walk.last() else return false
+  (earlier_cuts, earlier_walk) = (cuts[..cuts.size - 1], walk[..walk.size - 1])
+  if cut == piece { return are_pieces_of(earlier_cuts, earlier_walk) }
+  cut.path == piece.path
+    and cut.is_detour == piece.is_detour
+    and cut.span.to == piece.span.to
+    and piece.span.passes(cut.span.from)
     and are_pieces_of(
-      earlier_pieces,
-      earlier_legs + [Leg { ..leg, span: Span { from: leg.span.from, to: piece.span.from } }],
+      earlier_cuts,
+      earlier_walk + [Piece { ..piece, span: Span { from: piece.span.from, to: cut.span.from } }],
     )
 }
 
-pub spec fn leg_length(atlas: Atlas, leg: Leg) -> Int {
-  if atlas.trails.get(leg.path) is some(trail) {
-    trail.path.survey.exact_length(leg.span)
+pub spec fn piece_length(atlas: Atlas, piece: Piece) -> Int {
+  if atlas.trails.get(piece.path) is some(trail) {
+    trail.path.survey.exact_length(piece.span)
   } else {
     0
   }
 }
 
-pub fn measure(atlas: Atlas, leg: Leg) -> Int {
-  claim result == leg_length(atlas, leg) and result >= 0
+pub fn measure(atlas: Atlas, piece: Piece) -> Int {
+  claim result == piece_length(atlas, piece) and result >= 0
 
-  atlas.trails.at(leg.path).path.survey.length(leg.span)
+  atlas.trails.at(piece.path).path.survey.length(piece.span)
 }
 
-pub spec fn uses_removed_ground(atlas: Atlas, leg: Leg) -> Bool {
-  atlas.trails.get(leg.path) is some(trail) and trail.path.has_removal_on(leg.span)
+pub spec fn uses_removed_ground(atlas: Atlas, piece: Piece) -> Bool {
+  atlas.trails.get(piece.path) is some(trail) and trail.path.has_removal_on(piece.span)
 }
 
 // Whether the stage has no junction inside it, and has its ground's length, direction, breaks and
@@ -65,63 +65,68 @@ pub spec fn is_true_to(atlas: Atlas, stage: Stage) -> Bool {
 
 pub fn of_route(atlas: Atlas, name: Name) -> List<Stage> {
   claim atlas.routes.get(name) is some(route)
-    and are_pieces_of(result.map(stage => stage.leg()), route.legs())
-    and result.sum(stage => stage.segment.metres) == route.legs().sum(leg => leg_length(atlas, leg))
-    and is_broken(result) == any leg in route.legs() { uses_removed_ground(atlas, leg) }
-  claim legs_meet(atlas.trails, result.map(stage => stage.leg()))
+    and are_pieces_of(result.map(stage => stage.piece()), route.walk())
+    and result.sum(stage => stage.segment.metres)
+      == route.walk().sum(piece => piece_length(atlas, piece))
+    and is_broken(result) == any piece in route.walk() { uses_removed_ground(atlas, piece) }
+  claim pieces_meet(atlas.trails, result.map(stage => stage.piece()))
   claim every stage in result { is_true_to(atlas, stage) }
 
-  of_legs(atlas, atlas.routes.at(name).legs())
+  of_walk(atlas, atlas.routes.at(name).walk())
 }
 
-pub fn of_legs(atlas: Atlas, legs: [Leg]) -> List<Stage> {
-  proved require legs_meet(atlas.trails, legs)
-  claim are_pieces_of(result.map(stage => stage.leg()), legs)
-    and result.sum(stage => stage.segment.metres) == legs.sum(leg => leg_length(atlas, leg))
-    and is_broken(result) == any leg in legs { uses_removed_ground(atlas, leg) }
-  claim legs_meet(atlas.trails, result.map(stage => stage.leg()))
+pub fn of_walk(atlas: Atlas, walk: [Piece]) -> List<Stage> {
+  proved require pieces_meet(atlas.trails, walk)
+  claim are_pieces_of(result.map(stage => stage.piece()), walk)
+    and result.sum(stage => stage.segment.metres) == walk.sum(piece => piece_length(atlas, piece))
+    and is_broken(result) == any piece in walk { uses_removed_ground(atlas, piece) }
+  claim pieces_meet(atlas.trails, result.map(stage => stage.piece()))
   claim every stage in result { is_true_to(atlas, stage) }
 
   var stages = List<Stage>()
-  for i, leg in legs {
-    // Each of the claims holds of the legs so far.
-    invariant are_pieces_of(stages.map(stage => stage.leg()), legs[..i])
+  for i, piece in walk {
+    // Each of the claims holds of the pieces so far.
+    invariant are_pieces_of(stages.map(stage => stage.piece()), walk[..i])
     invariant stages.sum(stage => stage.segment.metres)
-      == legs[..i].sum(done => leg_length(atlas, done))
-    invariant is_broken(stages) == any done in legs[..i] { uses_removed_ground(atlas, done) }
-    invariant legs_meet(atlas.trails, stages.map(stage => stage.leg()))
+      == walk[..i].sum(done => piece_length(atlas, done))
+    invariant is_broken(stages) == any done in walk[..i] { uses_removed_ground(atlas, done) }
+    invariant pieces_meet(atlas.trails, stages.map(stage => stage.piece()))
     invariant every stage in stages { is_true_to(atlas, stage) }
 
-    more = of_leg(atlas, leg)
+    more = of_piece(atlas, piece)
     proof joined_pieces(
-      stages.map(stage => stage.leg()),
-      legs[..i],
-      more.map(stage => stage.leg()),
-      leg,
+      stages.map(stage => stage.piece()),
+      walk[..i],
+      more.map(stage => stage.piece()),
+      piece,
     )
-    proof joined_legs_meet(atlas, stages.map(stage => stage.leg()), more.map(stage => stage.leg()))
-    prove (stages + more).map(stage => stage.leg())
-      == stages.map(stage => stage.leg()) + more.map(stage => stage.leg())
+    proof joined_pieces_meet(
+      atlas,
+      stages.map(stage => stage.piece()),
+      more.map(stage => stage.piece()),
+    )
+    prove (stages + more).map(stage => stage.piece())
+      == stages.map(stage => stage.piece()) + more.map(stage => stage.piece())
     stages.append(more)
   }
 
   stages
 }
 
-fn of_leg(atlas: Atlas, leg: Leg) -> List<Stage> {
-  proved require is_on_network(atlas.trails, leg)
+fn of_piece(atlas: Atlas, piece: Piece) -> List<Stage> {
+  proved require is_on_network(atlas.trails, piece)
   claim every stage in result {
-    stage.path == leg.path and stage.is_detour == leg.is_detour and is_true_to(atlas, stage)
+    stage.path == piece.path and stage.is_detour == piece.is_detour and is_true_to(atlas, stage)
   }
 
-  claim is_walk_of(result.map(stage => stage.segment.span), leg.span)
-  claim legs_meet(atlas.trails, result.map(stage => stage.leg()))
-  claim result.sum(stage => stage.segment.metres) == leg_length(atlas, leg)
-  claim is_broken(result) == uses_removed_ground(atlas, leg)
+  claim is_walk_of(result.map(stage => stage.segment.span), piece.span)
+  claim pieces_meet(atlas.trails, result.map(stage => stage.piece()))
+  claim result.sum(stage => stage.segment.metres) == piece_length(atlas, piece)
+  claim is_broken(result) == uses_removed_ground(atlas, piece)
 
-  path = atlas.trails.at(leg.path).path
-  path.walk(leg.span)
-    .map(segment => Stage { ..stage(leg.path, path, segment), is_detour: leg.is_detour })
+  path = atlas.trails.at(piece.path).path
+  path.walk(piece.span)
+    .map(segment => Stage { ..stage(piece.path, path, segment), is_detour: piece.is_detour })
 }
 
 // All of a path's segments, each in the direction that it runs.

@@ -3,7 +3,7 @@
 part proofs/merge
 
 import ./atlas { Trail }
-import ./change { End, Leg, Place }
+import ./change { End, Piece, Place }
 import ./directory { Directory, Name }
 import ./history { Edit }
 import ./layer { covered }
@@ -41,7 +41,7 @@ spec fn junction_for(end: End, tip: Place) -> Place {
   if end is :junction(place) { place } else { tip }
 }
 
-pub spec fn suggests(made: Edit, name: Name, legs: [Leg]) -> Bool {
+pub spec fn suggests(made: Edit, name: Name, legs: [Piece]) -> Bool {
   made.change is :suggest(word, given)
     and name == Name { word, author: made.stamp.author }
     and legs == given
@@ -49,9 +49,9 @@ pub spec fn suggests(made: Edit, name: Name, legs: [Leg]) -> Bool {
 
 pub spec fn reroutes(made: Edit, name: Name, rerouting: Rerouting) -> Bool {
   made.stamp == rerouting.stamp
-    and made.change is :reroute(route, legs)
+    and made.change is :reroute(route, walk)
     and route == name
-    and legs == rerouting.legs
+    and walk == rerouting.walk
 }
 
 // Whether the path or the route that the edit makes, if any, is there as it was made. A reroute

@@ -1,5 +1,5 @@
 import random
-import ./change { Leg }
+import ./change { Piece }
 import ./detour
 import ./model/view { Hiker }
 import ./model/outing { Outing }
@@ -57,7 +57,7 @@ test "in the middle of a sync, a device shows just the edits that it has" (seed:
 }
 
 // The pieces that each route's detour would have.
-fn detoured_walks(atlas: Atlas) -> List<List<Leg>> {
+fn detoured_walks(atlas: Atlas) -> List<List<Piece>> {
   atlas.routes.names().map(route => detour.walk(atlas, route))
 }
 

@@ -15,7 +15,7 @@
 // The claims for rule 6 are in device, history, ledger, journal and durability, and those for rule
 // 7 are on `detour.walk` and `Request.to_change`. The later rules are only tested.
 import ./atlas { Atlas }
-import ./change { Leg, Place }
+import ./change { Piece, Place }
 import ./directory { Name }
 import ./history { Edit }
 import ./itinerary { are_pieces_of, is_broken, is_true_to }
@@ -27,9 +27,9 @@ import ./stamp { Stamp }
 import ./stretch { Point, Span, Stretch }
 import ./units { Units }
 
-// When a split arrives, each route has the length that it had, follows the same legs the same way,
-// and is broken only if it was. Its new segments have the directions, breaks and notes that their
-// ground had before.
+// When a split arrives, each route has the length that it had, follows the same pieces the same
+// way, and is broken only if it was. Its new segments have the directions, breaks and notes that
+// their ground had before.
 pub fn split_keeps_every_route(
   atlas: Atlas,
   stamp: Stamp,
@@ -44,21 +44,21 @@ pub fn split_keeps_every_route(
   after.apply(stamp, :split(place, word))
   were = itinerary.of_route(atlas, route)
   are = itinerary.of_route(after, route)
-  legs = atlas.routes.at(route).legs()
-  prove every leg in legs {
-    itinerary.leg_length(after, leg) == itinerary.leg_length(atlas, leg)
-      and itinerary.uses_removed_ground(after, leg) == itinerary.uses_removed_ground(atlas, leg)
+  walk = atlas.routes.at(route).walk()
+  prove every piece in walk {
+    itinerary.piece_length(after, piece) == itinerary.piece_length(atlas, piece)
+      and itinerary.uses_removed_ground(after, piece) == itinerary.uses_removed_ground(atlas, piece)
   }
 
-  prove legs.sum(leg => itinerary.leg_length(after, leg))
-    == legs.sum(leg => itinerary.leg_length(atlas, leg))
+  prove walk.sum(piece => itinerary.piece_length(after, piece))
+    == walk.sum(piece => itinerary.piece_length(atlas, piece))
   prove every stage in are { is_true_to(atlas, stage) } by {
     itinerary.true_before_split(after, atlas, place, stage)
   }
 
   proof_only(
     are.sum(stage => stage.segment.metres) == were.sum(stage => stage.segment.metres)
-      and are_pieces_of(are.map(stage => stage.leg()), legs)
+      and are_pieces_of(are.map(stage => stage.piece()), walk)
       and is_broken(are) == is_broken(were)
       and every stage in are { is_true_to(atlas, stage) }
   )
@@ -78,26 +78,26 @@ pub fn split_keeps_printed_length(
 
   var after = copy atlas
   after.apply(stamp, :split(place, word))
-  (were, are) = (atlas.routes.at(route).legs(), after.routes.at(route).legs())
+  (were, are) = (atlas.routes.at(route).walk(), after.routes.at(route).walk())
   proof_only(rounded_length(after, are, units) == rounded_length(atlas, were, units))
 }
 
 // A segment that was `forward` is still `forward` on both sides of a split, and so for `backward`.
-pub fn split_keeps_forward(path: Path, point: Point, leg: Span, ground: Point) -> Bool {
-  require path.whole.includes(leg.stretch()) and leg.stretch().covers(ground)
+pub fn split_keeps_forward(path: Path, point: Point, span: Span, ground: Point) -> Bool {
+  require path.whole.includes(span.stretch()) and span.stretch().covers(ground)
   claim result
 
   var after = copy path
   after.split(point)
-  is_forward_at(after, leg, ground) == is_forward_at(path, leg, ground)
+  is_forward_at(after, span, ground) == is_forward_at(path, span, ground)
 }
 
 // What the walk's segment on this ground is called.
-fn is_forward_at(path: Path, leg: Span, ground: Point) -> Bool {
-  require path.whole.includes(leg.stretch()) and leg.stretch().covers(ground)
-  claim result == (path.rises_at(ground) == leg.is_rising())
+fn is_forward_at(path: Path, span: Span, ground: Point) -> Bool {
+  require path.whole.includes(span.stretch()) and span.stretch().covers(ground)
+  claim result == (path.rises_at(ground) == span.is_rising())
 
-  there = path.walk(leg).first_where(segment => segment.span.stretch().covers(ground))
+  there = path.walk(span).first_where(segment => segment.span.stretch().covers(ground))
     else panic("a walk has no gap")
   path.is_forward(there.span)
 }
@@ -133,16 +133,16 @@ pub fn removal_breaks_the_walk(
   stamp: Stamp,
   removed: Stretch,
   point: Point,
-  leg: Span,
+  span: Span,
   ground: Point,
 ) -> Bool {
-  require removed.covers(ground) and leg.stretch().covers(ground)
+  require removed.covers(ground) and span.stretch().covers(ground)
   claim result
 
   var after = copy path
   after.remove(stamp, removed, "washed out")
   after.split(point)
-  segments = after.walk(leg)
+  segments = after.walk(span)
   prove segments.count(segment => segment.span.stretch().covers(ground)) == 1
   there = segments.first_where(segment => segment.span.stretch().covers(ground)) else return false
   prove shows(there.breaks, stamp, ground)
@@ -155,18 +155,21 @@ pub fn only_a_reroute_moves_a_route(atlas: Atlas, new: Edit, route: Name) -> Pro
   require not (new.change is :reroute(moved, _) and moved == route)
   claim result
 
-  legs = atlas.routes.at(route).legs()
+  walk = atlas.routes.at(route).walk()
   var after = copy atlas
   after.apply(new.stamp, new.change)
   stages = itinerary.of_route(after, route)
-  proof_only(are_pieces_of(stages.map(stage => stage.leg()), legs))
+  proof_only(are_pieces_of(stages.map(stage => stage.piece()), walk))
 }
 
 // A route is the whole walk of its latest reroute, whatever order they came in. It names that
 // reroute's hiker just if the walk has a detour.
-pub proof fn latest_reroute_wins(atlas: Atlas, name: Name, stamp: Stamp, walk: List<Leg>) {
+pub proof fn latest_reroute_wins(atlas: Atlas, name: Name, stamp: Stamp, walk: List<Piece>) {
   require any made in atlas.applied {
-    made.stamp == stamp and made.change is :reroute(moved, legs) and moved == name and legs == walk
+    made.stamp == stamp
+      and made.change is :reroute(moved, given)
+      and moved == name
+      and given == walk
   }
 
   require every made in atlas.applied {
@@ -174,24 +177,24 @@ pub proof fn latest_reroute_wins(atlas: Atlas, name: Name, stamp: Stamp, walk: L
   }
 
   claim atlas.routes.get(name) is some(route)
-    and route.legs() == walk
+    and route.walk() == walk
     and route.rerouted_by()
-      == if any leg in walk { leg.is_detour } { some(stamp.author) } else { none }
+      == if any piece in walk { piece.is_detour } { some(stamp.author) } else { none }
 }
 
 pub proof fn unmoved_until_rerouted(atlas: Atlas, name: Name) {
   require every made in atlas.applied { not (made.change is :reroute(moved, _) and moved == name) }
   claim if atlas.routes.get(name) is some(route) {
-    route.legs() == route.suggested and route.rerouted_by() is none
+    route.walk() == route.suggested and route.rerouted_by() is none
   }
 }
 
-pub fn reversal_keeps_the_walk(path: Path, stamp: Stamp, reversed: [Span], leg: Span) -> Bool {
+pub fn reversal_keeps_the_walk(path: Path, stamp: Stamp, reversed: [Span], span: Span) -> Bool {
   claim result
 
   var after = copy path
   after.orient(stamp, reversed)
-  after.walk(leg) == path.walk(leg)
+  after.walk(span) == path.walk(span)
 }
 
 // Atlases that have had the same edits, in whatever orders, have the same routes and paths.

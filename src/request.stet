@@ -1,7 +1,7 @@
 // What a hiker asks of their device, and how the device checks it against the atlas that it has and
 // turns it into a change.
-import ./atlas { Atlas, is_on_network, junction_on, legs_meet }
-import ./change { Change, End, Leg, Place }
+import ./atlas { Atlas, is_on_network, junction_on, pieces_meet }
+import ./change { Change, End, Piece, Place }
 import ./detour { is_mending_of }
 import ./directory { Directory, Name }
 import ./itinerary { uses_removed_ground }
@@ -31,13 +31,15 @@ fn refusal(reason: Str) -> Refusal { Refusal { reason } }
 
 pub fn Request.to_change(self, atlas: Atlas, author: Str) -> Change {
   claim if succeeds and result is :suggest(_, route) {
-    route.size > 0 and legs_meet(atlas.trails, route) and every part in route { not part.is_detour }
+    route.size > 0
+      and pieces_meet(atlas.trails, route)
+      and every part in route { not part.is_detour }
   }
 
   // A reroute has no gap or break, and keeps to the junctions that were first suggested.
   claim if succeeds and result is :reroute(name, walk) {
     atlas.routes.get(name) is some(route)
-      and legs_meet(atlas.trails, walk)
+      and pieces_meet(atlas.trails, walk)
       and is_mending_of(atlas, walk, route.suggested)
       and every piece in walk { not uses_removed_ground(atlas, piece) }
   }
@@ -186,14 +188,14 @@ fn rerouting(atlas: Atlas, label: Str) -> Change {
 
 // Each leg starts at the junction where the one before it ends. Junctions are permanent, so the
 // legs always meet.
-fn legs(atlas: Atlas, start: Str, steps: [Step]) -> List<Leg> {
+fn legs(atlas: Atlas, start: Str, steps: [Step]) -> List<Piece> {
   claim if succeeds {
     result.size == steps.size
-      and legs_meet(atlas.trails, result)
+      and pieces_meet(atlas.trails, result)
       and every part in result { not part.is_detour }
   }
 
-  var found = List<Leg>(), from = start
+  var found = List<Piece>(), from = start
   for step in steps {
     invariant if found.last() is some(last) { is_label_at(atlas, from, last.path, last.span.to) }
 
@@ -204,7 +206,7 @@ fn legs(atlas: Atlas, start: Str, steps: [Step]) -> List<Leg> {
   found
 }
 
-fn leg(atlas: Atlas, from: Str, step: Step) -> Leg {
+fn leg(atlas: Atlas, from: Str, step: Step) -> Piece {
   claim if succeeds {
     is_on_network(atlas.trails, result)
       and not result.is_detour
@@ -231,5 +233,5 @@ fn leg(atlas: Atlas, from: Str, step: Step) -> Leg {
   how = if step.is_downward { "down " } else { "" }
   span = ways.max_by(way => way.is_rising())
     else fail refusal("{step.path} doesn't lead {how}from {from} to {step.to}")
-  Leg { path, span }
+  Piece { path, span }
 }

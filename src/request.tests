@@ -24,8 +24,8 @@ fn span_of(from: Str, step: Step) -> Text { "{leg(ridge_and_ring(), from, step).
 test "a route is kept as permanent points" {
   steps = [Step { path: "ridge", to: "saddle" }, Step { path: "ridge", to: "summit" }]
   expect legs(ridge_and_ring(), "summit", steps) == [
-    Leg { path: ridge, span: Span { from: 1000, to: 400 } },
-    Leg { path: ridge, span: Span { from: 400, to: 1000 } },
+    Piece { path: ridge, span: Span { from: 1000, to: 400 } },
+    Piece { path: ridge, span: Span { from: 400, to: 1000 } },
   ]
 }
 

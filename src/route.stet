@@ -1,23 +1,28 @@
 // A route, as it was first suggested and as it's walked now.
-import ./change { Leg }
+import ./change { Piece }
 import ./stamp { Stamp }
 
-// A reroute that needed no detour is kept too, since it has to beat earlier ones that arrive late.
-pub data Route { suggested: List<Leg>, rerouting: Rerouting? = none }
-pub data Rerouting { stamp: Stamp, legs: List<Leg> }
-
-// The later of two reroutes wins whole.
-pub fn Route.reroute(edit self, stamp: Stamp, legs: [Leg]) {
-  if @rerouting is some(latest) and latest.stamp > stamp { return }
-  @rerouting = Rerouting { stamp, legs }
+pub data Route {
+  suggested: List<Piece>,  // Its legs.
+  rerouting: Rerouting? = none,
 }
 
-pub fn Route.legs(self) -> [Leg] {
-  if @rerouting is some(latest) { latest.legs } else { @suggested }
+// A reroute that needed no detour is kept too, since it has to beat earlier ones that arrive late.
+pub data Rerouting { stamp: Stamp, walk: List<Piece> }
+
+// The later of two reroutes wins whole.
+pub fn Route.reroute(edit self, stamp: Stamp, walk: [Piece]) {
+  if @rerouting is some(latest) and latest.stamp > stamp { return }
+  @rerouting = Rerouting { stamp, walk }
+}
+
+// The pieces that are walked now. They're the route's legs until it's rerouted.
+pub fn Route.walk(self) -> [Piece] {
+  if @rerouting is some(latest) { latest.walk } else { @suggested }
 }
 
 // Who chose the route's detours, if it has any.
 pub fn Route.rerouted_by(self) -> Text? {
   latest = try @rerouting
-  if latest.legs.any(leg => leg.is_detour) { latest.stamp.author } else { none }
+  if latest.walk.any(piece => piece.is_detour) { latest.stamp.author } else { none }
 }

@@ -3,7 +3,7 @@
 // It first works back from the leg's end, to find what it costs to finish from each junction. Then
 // it walks forward, and at each junction takes the first way that keeps to that cost.
 import ./atlas { Atlas }
-import ./change { Leg }
+import ./change { Piece }
 import ./directory { Name }
 import ./park { Exit, Park }
 import ./stretch { Point, Span }
@@ -13,7 +13,7 @@ data Stop { junction: Int, point: Point, along: Int }
 
 // The leg that's being mended. A stop is given by its position here.
 data Course {
-  leg: Leg,
+  leg: Piece,
   stops: List<Stop>,
   is_open: List<Bool>,     // Whether the leg can be walked from each stop to the next.
   rejoins: Map<Int, Int>,  // The stop at each junction. On a whole ring, the first has the last.
@@ -38,12 +38,12 @@ data Finish {
 
 // Returns the pieces of the best walk, or none if no detours clear all of the leg's breaks. A piece
 // runs on through any split that the walk only passes, so no split changes the pieces.
-pub fn best_walk(atlas: Atlas, park: Park, leg: Leg) -> List<Leg>? {
+pub fn best_walk(atlas: Atlas, park: Park, leg: Piece) -> List<Piece>? {
   course = Course(atlas, park, leg)
   finishes = course.finishes(park)
   if finishes[0] is none { return none }
 
-  var pieces = List<Leg>(), at = 0
+  var pieces = List<Piece>(), at = 0
   while at < course.stops.size - 1 {
     if finishes[at]?.reach is some(reach) {
       for exit in course.first_detour(park, finishes, at, reach) {
@@ -53,14 +53,14 @@ pub fn best_walk(atlas: Atlas, park: Park, leg: Leg) -> List<Leg>? {
     } else {
       from = course.stops[at].point
       while at < course.stops.size - 1 and finishes[at]?.reach is none { at += 1 }
-      pieces.push(Leg { ..leg, span: Span { from, to: course.stops[at].point } })
+      pieces.push(Piece { ..leg, span: Span { from, to: course.stops[at].point } })
     }
   }
 
   pieces
 }
 
-fn add_to_detour(edit pieces: List<Leg>, path: Name, span: Span) {
+fn add_to_detour(edit pieces: List<Piece>, path: Name, span: Span) {
   if edit pieces.last() is some(last)
       and last.is_detour
       and last.path == path
@@ -68,11 +68,11 @@ fn add_to_detour(edit pieces: List<Leg>, path: Name, span: Span) {
       and last.span.is_rising() == span.is_rising() {
     last.span = Span { from: last.span.from, to: span.to }
   } else {
-    pieces.push(Leg { path, span, is_detour: true })
+    pieces.push(Piece { path, span, is_detour: true })
   }
 }
 
-fn Course.new(atlas: Atlas, park: Park, leg: Leg) -> Course {
+fn Course.new(atlas: Atlas, park: Park, leg: Piece) -> Course {
   start = park.junction_at(atlas, leg.path, leg.span.from)
   var stops: List<Stop> = [Stop { junction: start, point: leg.span.from, along: 0 }], along = 0
   segments = atlas.trails.at(leg.path).path.walk(leg.span)

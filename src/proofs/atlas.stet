@@ -1,7 +1,7 @@
 // A lemma that paths which only gain splits keep their routes continuous.
 part of atlas
 
-proof fn legs_still_meet(after: Directory<Trail>, before: Directory<Trail>, legs: [Leg]) {
+proof fn pieces_still_meet(after: Directory<Trail>, before: Directory<Trail>, pieces: [Piece]) {
   require every name: Name {
     if before.get(name) is some(was) {
       after.get(name) is some(now)
@@ -14,5 +14,5 @@ proof fn legs_still_meet(after: Directory<Trail>, before: Directory<Trail>, legs
     }
   }
 
-  claim if legs_meet(before, legs) { legs_meet(after, legs) }
+  claim if pieces_meet(before, pieces) { pieces_meet(after, pieces) }
 }
