@@ -6,7 +6,7 @@ import ./directory { Name }
 import ./itinerary { Stage, is_broken, piece_length, uses_removed_ground }
 import ./markings { Sighting }
 import ./stretch { Point }
-import ./units { Units }
+import ./units { Rounded, Units }
 
 pub fn routes(atlas: Atlas, units: Units = :m) -> Text {
   var out = ""
@@ -20,7 +20,7 @@ fn route(atlas: Atlas, name: Name, units: Units) -> Text {
   claim atlas.routes.get(name) is some(found) and {
     walk = found.walk()
     total = rounded_length(atlas, walk, units)
-    length = if units is :m { "{total} m" } else { "{units.figure(total)} {units.name}" }
+    length = if units is :m { "{total.count} m" } else { "{total.figure()} {units.name}" }
     state = if any piece in walk { uses_removed_ground(atlas, piece) } {
       "BROKEN"
     } else {
@@ -35,29 +35,31 @@ fn route(atlas: Atlas, name: Name, units: Units) -> Text {
   var title = route_title(atlas, name)
   if atlas.routes.at(name).rerouted_by() is some(hiker) { title.add(", rerouted by {hiker}") }
   length = walk_length(atlas, atlas.routes.at(name).walk(), units)
-  listing(atlas, title, length, itinerary.of_route(atlas, name), units)
+  listing(atlas, title, length, itinerary.of_route(atlas, name))
 }
 
 // The best way to walk a route now.
 pub fn detoured_route(atlas: Atlas, name: Name, units: Units) -> Text {
   walk = detour.walk(atlas, name)
   length = walk_length(atlas, walk, units)
-  listing(atlas, route_title(atlas, name), length, itinerary.of_walk(atlas, walk), units)
+  listing(atlas, route_title(atlas, name), length, itinerary.of_walk(atlas, walk))
 }
 
 // Each piece is rounded whole, since a split would change the sum of its rounded segments. So this
 // is the sum of the printed segments unless a piece runs through a split. A leg with detours is
 // several pieces, and is rounded in those.
-fn walk_length(atlas: Atlas, walk: [Piece], units: Units) -> Int {
+fn walk_length(atlas: Atlas, walk: [Piece], units: Units) -> Rounded {
   claim result == rounded_length(atlas, walk, units)
 
-  walk.sum(piece => units.round(itinerary.measure(atlas, piece)))
+  Rounded { units, count: walk.sum(piece => units.round(itinerary.measure(atlas, piece)).count) }
 }
 
-pub spec fn rounded_length(atlas: Atlas, walk: [Piece], units: Units) -> Int {
-  claim if units is :m { result == walk.sum(piece => piece_length(atlas, piece)) }
+pub spec fn rounded_length(atlas: Atlas, walk: [Piece], units: Units) -> Rounded {
+  claim if units is :m {
+    result.count == walk.sum(piece => piece_length(atlas, piece))
+  }
 
-  walk.sum(piece => units.nearest(piece_length(atlas, piece)))
+  Rounded { units, count: walk.sum(piece => units.nearest(piece_length(atlas, piece)).count) }
 }
 
 fn route_title(atlas: Atlas, name: Name) -> Text {
@@ -69,17 +71,17 @@ pub fn paths(atlas: Atlas, units: Units = :m) -> Text {
   for name in atlas.trails.names() {
     title = "path {atlas.trails.label(name)} by {name.author}"
     stages = itinerary.of_path(atlas, name)
-    length = stages.sum(stage => units.round(stage.segment.metres))
-    out.add(listing(atlas, title, length, stages, units))
+    length = Rounded { units, count: stages.sum(stage => units.round(stage.segment.metres).count) }
+    out.add(listing(atlas, title, length, stages))
   }
 
   if out.is_empty() { "no paths\n" } else { out }
 }
 
-// `length` has been rounded to the units.
-fn listing(atlas: Atlas, title: Str, length: Int, stages: [Stage], units: Units) -> Text {
+fn listing(atlas: Atlas, title: Str, length: Rounded, stages: [Stage]) -> Text {
+  units = length.units
   state = if is_broken(stages) { "BROKEN" } else { "continuous" }
-  "{title}: {units.figure(length)} {units.name}, {state}\n{stage_lines(atlas, stages, units)}"
+  "{title}: {length.figure()} {units.name}, {state}\n{stage_lines(atlas, stages, units)}"
 }
 
 fn stage_lines(atlas: Atlas, stages: [Stage], units: Units) -> Text {
@@ -99,7 +101,7 @@ fn segment_line(atlas: Atlas, stage: Stage, units: Units) -> Text {
   to = junction_label(atlas, stage.path, span.to)
   way = if stage.is_forward { "forward" } else { "backward" }
   mark = if stage.is_detour { " (detour)" } else { "" }
-  length = "{units.convert(stage.segment.metres)} {units.name}"
+  length = "{units.round(stage.segment.metres).figure()} {units.name}"
   "{from} -> {to}, {length} {way} on {atlas.trails.label(stage.path)} {span}{mark}"
 }
 
@@ -117,8 +119,8 @@ fn sighting_lines(
   junction = junction_label(atlas, stage.path, stage.segment.span.from)
   var out = ""
   for seen in sightings {
-    (near, far) = (units.convert(distances[seen.span.from]), units.convert(distances[seen.span.to]))
-    place = "{near} to {far} {units.name} after {junction}"
+    (near, far) = (units.round(distances[seen.span.from]), units.round(distances[seen.span.to]))
+    place = "{near.figure()} to {far.figure()} {units.name} after {junction}"
     out.add("       {kind} {place}, at {seen.span}: {seen.text} ({seen.stamp.author})\n")
   }
 

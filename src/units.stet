@@ -2,39 +2,44 @@
 
 pub type Units = m | km | mi
 
+// A distance as it's printed. It counts whole metres, or hundredths of a kilometre or a mile. Any
+// distance that's a bare Int is in metres.
+pub data Rounded { units: Units, count: Int }
+
 const millimetres_per_mile = 1_609_344
 
 // The nearest whole metre, or hundredth of a kilometre or a mile. A half goes up.
-pub spec fn Units.nearest(self, metres: Int) -> Int {
-  match self {
+pub spec fn Units.nearest(self, metres: Int) -> Rounded {
+  count = match self {
     :m => metres
     :km => (metres + 5) / 10
     :mi => (metres * 100_000 + 804_672) / 1_609_344
   }
+
+  Rounded { units: self, count }
 }
 
-// A distance as it's printed: a count of whole metres, or of hundredths of a kilometre or a mile.
-pub fn Units.round(self, metres: Int) -> Int {
+pub fn Units.round(self, metres: Int) -> Rounded {
   claim if metres >= 0 { result == @nearest(metres) }
 
   // Nobody is told a distance that's out by more than half a hundredth: 5 m, or 8.04672 m.
-  claim if self is :km { (result * 10 - metres).abs() <= 5 }
-  claim if self is :mi { (result * 1_609_344 - metres * 100_000).abs() <= 804_672 }
+  claim if self is :km { (result.count * 10 - metres).abs() <= 5 }
+  claim if self is :mi {
+    (result.count * 1_609_344 - metres * 100_000).abs() <= 804_672
+  }
 
-  rounded = match self {
+  count = match self {
     :m => some(metres)
     :km => metres.mul_div(100, 1000, :half_up)
     :mi => metres.mul_div(100 * 1000, millimetres_per_mile, :half_up)
   }
 
-  rounded else panic("rounding never makes a number larger")
+  Rounded { units: self, count: count else panic("rounding never makes a number larger") }
 }
 
 type Hundredths = Decimal(2)
 
-// The digits of a distance that `round` gave, or of a sum of those.
-pub fn Units.figure(self, rounded: Int) -> Text {
-  if self is :m { "{rounded}" } else { Hundredths.units(rounded).text() }
+// The digits, without the units' name.
+pub fn Rounded.figure(self) -> Text {
+  if @units is :m { "{@count}" } else { Hundredths.units(@count).text() }
 }
-
-pub fn Units.convert(self, metres: Int) -> Text { @figure(@round(metres)) }
