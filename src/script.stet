@@ -26,7 +26,6 @@ data Malformed { reason: Text }
 fn malformed(reason: Str) -> Malformed { Malformed { reason } }
 
 const no_devices = "a script has to begin with: devices NAME..."
-const has_control = "the line has a control character"
 
 pub fn parse(text: Str) -> Script {
   var script = Script { devices: [], lines: [] }
@@ -42,41 +41,54 @@ pub fn parse(text: Str) -> Script {
 }
 
 fn Script.add_line(edit self, number: Int, line: Str) {
-  is_comment = line.starts_with("#")
-  if line.char_list().any(c => is_forbidden(c, is_comment)) { fail malformed(has_control) }
-  if is_comment { return }
-  words = line.words().list()
-  if without_free_text(words).any(word => word.char_list().any(is_direction_mark)) {
-    fail malformed(has_control)
-  }
+  if line.starts_with("#") { return check_characters(line, kind => kind.in_comment) }
+  (fixed, free_text) = cut_free_text(line)
+  check_characters(fixed, kind => kind.in_command)
+  check_characters(free_text, kind => kind.in_free_text)
 
+  words = fixed.words().list()
   if @devices.is_empty() {
     @devices = device_names(words)
   } else {
-    @lines.push(Line { number, command: @command(words) })
+    @lines.push(Line { number, command: @command(words, free_text.words().list().join(" ")) })
   }
 }
 
-// Names and notes are printed, so they mustn't be able to drive a terminal. A comment isn't, but it
-// mustn't hide a command that an editor shows on a line of its own.
-fn is_forbidden(c: Char, is_in_comment: Bool) -> Bool {
-  if is_in_comment {
-    c is '\r' | '\u{b}' | '\u{c}' | '\u{85}' | '\u{2028}' | '\u{2029}'
-  } else {
-    c != '\t' and c.is_unsafe_to_print() and not is_direction_mark(c)
+// Which characters may stand where. Free text is a note's words or a removal's reason.
+//
+// Direction marks come with pasted Hebrew or Arabic. They're invisible, so in a name they would
+// make it look like another. Names and free text are printed, so they mustn't be able to drive a
+// terminal. A comment isn't, but it mustn't hide a command that an editor shows on its own line.
+table CharKind   | in_command: Bool | in_free_text: Bool | in_comment: Bool {
+  ordinary       | true             | true               | true
+  direction_mark | false            | true               | true
+  control        | false            | false              | true
+  line_break     | false            | false              | false
+}
+
+fn kind_of(c: Char) -> CharKind {
+  match c {
+    '\t' => :ordinary
+    '\u{200e}' | '\u{200f}' | '\u{61c}' => :direction_mark
+    '\r' | '\u{b}' | '\u{c}' | '\u{85}' | '\u{2028}' | '\u{2029}' => :line_break
+    _ if c.is_unsafe_to_print() => :control
+    else => :ordinary
   }
 }
 
-// These come with pasted Hebrew or Arabic. They're invisible, so in a name they would make it look
-// like another.
-fn is_direction_mark(c: Char) -> Bool { c is '\u{200e}' | '\u{200f}' | '\u{61c}' }
+fn check_characters(text: Str, is_allowed: fn(CharKind) -> Bool) {
+  for c in text.chars {
+    if not is_allowed(kind_of(c)) { fail malformed("the line has a control character") }
+  }
+}
 
-// A line's words, apart from those of a note or of a removal's reason.
-fn without_free_text(words: [Str]) -> [Str] {
-  if words is [hiker, "note" | "remove", ..] and hiker.ends_with(":") {
-    words.first_items(4)
-  } else {
-    words
+// Cuts a trimmed line into its fixed words and its free text, which most lines don't have. Nothing
+// else decides where free text begins.
+fn cut_free_text(line: Str) -> (Str, Str) {
+  match line.words_n(5) {
+    [hiker, "note" | "remove", _path, _stretch, rest] if hiker.ends_with(":") =>
+      (line.trim_suffix(rest), rest)
+    else => (line, "")
   }
 }
 
@@ -96,14 +108,14 @@ fn device_names(words: [Str]) -> List<Text> {
   names.keys()
 }
 
-fn Script.command(self, words: [Str]) -> Command {
+fn Script.command(self, words: [Str], free_text: Str) -> Command {
   if words[0].strip_suffix(":") is some(name) {
     device = @device(name)
     return match words[1..] {
       ["routes"] => :show(device, :routes)
       ["paths"] => :show(device, :paths)
       ["detour", route] => :show(device, :detour(route))
-      else => :request(device, request(words[1..]))
+      else => :request(device, request(words[1..], free_text))
     }
   }
 
@@ -134,7 +146,7 @@ fn Script.groups(self, words: [Str]) -> List<List<Int>> {
   groups
 }
 
-fn request(words: [Str]) -> Request {
+fn request(words: [Str], free_text: Str) -> Request {
   match words {
     ["draw", path, start, end, length] => :draw(path, start, end, metres(length))
     ["split", path, at, junction] => :split(path, point(at), junction)
@@ -142,10 +154,10 @@ fn request(words: [Str]) -> Request {
       :redraw(path, Drawing { stretch: stretch(part), metres: metres(length) })
     ["reverse", path] => :reverse(path, none)
     ["reverse", path, part] => :reverse(path, stretch(part))
-    ["remove", path, part] => :remove(path, stretch(part), "removed")
-    ["remove", path, part, _, ..] => :remove(path, stretch(part), words[3..].join(" "))
+    ["remove", path, part] if free_text.is_empty() => :remove(path, stretch(part), "removed")
+    ["remove", path, part] => :remove(path, stretch(part), free_text)
     ["restore", path, part] => :restore(path, stretch(part))
-    ["note", path, part, _, ..] => :note(path, stretch(part), words[3..].join(" "))
+    ["note", path, part] if not free_text.is_empty() => :note(path, stretch(part), free_text)
     ["suggest", route, start, _, _, ..] if words.size % 2 == 1 =>
       :suggest(route, start, words[3..].chunks(2).map(pair => step(pair[0], pair[1])))
     ["reroute", route] => :reroute(route)

@@ -154,6 +154,14 @@ test "a direction mark is kept in a note's or a reason's words, and is wrong any
   }
 }
 
+test "a misplaced character is the first complaint, and a mark in free text is never one" {
+  expect complaint("di: note p\u{200f} 1..1 x") == "the line has a control character"
+  expect complaint("bo: note p 1..2\u{c}x") == "the line has a control character"
+  expect complaint("di: note p 1..2 x\u{200f}") == "no device is called di"
+  expect complaint("bo: remove p 1..1 x\u{200f}") == "1..1 isn't a stretch: its ends are the same"
+  expect complaint("bo: note p 1..2") == "expected: note PATH POINT..POINT TEXT"
+}
+
 test "no device's name has a direction mark, and a comment may" {
   (plain, mark) = ("devices note ann bo cy", each(direction_marks))
   at = each(0..=plain.size)
