@@ -22,7 +22,7 @@ import ./itinerary { are_pieces_of, is_broken, is_true_to }
 import ./markings { shows }
 import ./merge { are_alike, have_same_edits }
 import ./path { Path }
-import ./report { rounded_length }
+import ./report { rounded_count }
 import ./stamp { Stamp }
 import ./stretch { Point, Span, Stretch }
 import ./units { Units }
@@ -79,7 +79,7 @@ pub fn split_keeps_printed_length(
   var after = copy atlas
   after.apply(stamp, :split(place, word))
   (were, are) = (atlas.routes.at(route).walk(), after.routes.at(route).walk())
-  proof_only(rounded_length(after, are, units) == rounded_length(atlas, were, units))
+  proof_only(rounded_count(after, are, units) == rounded_count(atlas, were, units))
 }
 
 // A segment that was `forward` is still `forward` on both sides of a split, and so for `backward`.

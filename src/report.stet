@@ -19,7 +19,7 @@ fn route(atlas: Atlas, name: Name, units: Units) -> Text {
   // removed ground.
   claim atlas.routes.get(name) is some(found) and {
     walk = found.walk()
-    total = rounded_length(atlas, walk, units)
+    total = Rounded { units, count: rounded_count(atlas, walk, units) }
     length = if units is :m { "{total.count} m" } else { "{total.figure()} {units.name}" }
     state = if any piece in walk { uses_removed_ground(atlas, piece) } {
       "BROKEN"
@@ -49,17 +49,16 @@ pub fn detoured_route(atlas: Atlas, name: Name, units: Units) -> Text {
 // is the sum of the printed segments unless a piece runs through a split. A leg with detours is
 // several pieces, and is rounded in those.
 fn walk_length(atlas: Atlas, walk: [Piece], units: Units) -> Rounded {
-  claim result == rounded_length(atlas, walk, units)
+  claim result.units == units and result.count == rounded_count(atlas, walk, units)
 
   Rounded { units, count: walk.sum(piece => units.round(itinerary.measure(atlas, piece)).count) }
 }
 
-pub spec fn rounded_length(atlas: Atlas, walk: [Piece], units: Units) -> Rounded {
-  claim if units is :m {
-    result.count == walk.sum(piece => piece_length(atlas, piece))
-  }
+// The count that a walk's rounded length has to have.
+pub spec fn rounded_count(atlas: Atlas, walk: [Piece], units: Units) -> Int {
+  claim if units is :m { result == walk.sum(piece => piece_length(atlas, piece)) }
 
-  Rounded { units, count: walk.sum(piece => units.nearest(piece_length(atlas, piece)).count) }
+  walk.sum(piece => units.nearest_count(piece_length(atlas, piece)))
 }
 
 fn route_title(atlas: Atlas, name: Name) -> Text {

@@ -2,25 +2,23 @@
 
 pub type Units = m | km | mi
 
-// A distance as it's printed. It counts whole metres, or hundredths of a kilometre or a mile. Any
-// distance that's a bare Int is in metres.
+// A distance as it's printed. It counts whole metres, or hundredths of a kilometre or a mile.
 pub data Rounded { units: Units, count: Int }
 
 const millimetres_per_mile = 1_609_344
 
-// The nearest whole metre, or hundredth of a kilometre or a mile. A half goes up.
-pub spec fn Units.nearest(self, metres: Int) -> Rounded {
-  count = match self {
+// The count of the nearest whole metre, or hundredth of a kilometre or a mile. A half goes up.
+pub spec fn Units.nearest_count(self, metres: Int) -> Int {
+  match self {
     :m => metres
     :km => (metres + 5) / 10
     :mi => (metres * 100_000 + 804_672) / 1_609_344
   }
-
-  Rounded { units: self, count }
 }
 
 pub fn Units.round(self, metres: Int) -> Rounded {
-  claim if metres >= 0 { result == @nearest(metres) }
+  claim result.units == self
+  claim if metres >= 0 { result.count == @nearest_count(metres) }
 
   // Nobody is told a distance that's out by more than half a hundredth: 5 m, or 8.04672 m.
   claim if self is :km { (result.count * 10 - metres).abs() <= 5 }
