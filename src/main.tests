@@ -5,6 +5,9 @@ import ./helpers/running { expect_wrong_script, with_tool }
 const washout: [u8] = embed "../examples/washout.trails"
 const washout_output: [u8] = embed "../examples/washout.out"
 
+const readme: [u8] = embed "../README.md"
+const first_script: [u8] = embed "../examples/loop.trails"
+
 const ridge = "devices ann bo\nann: draw ridge gate summit 1000\n"
 
 test "the example prints the same routes, whatever the faults" with scenarios {
@@ -17,6 +20,24 @@ test "the example prints the same routes, whatever the faults" with scenarios {
     )
     result = run_command("washout --seed {each(1..4)} {faults}")
     expect result.exit_code == 0 and result.stdout.bytes == washout_output
+  })
+}
+
+fn is_block_in_readme(text: Str) -> Bool { readme.contains("```\n{text}```\n") }
+
+test "the README's scripts print just what it shows" with scenarios {
+  with_tool(() => {
+    script = first_script.utf8_lossy()
+    first = run_command("", input: script)
+    expect is_block_in_readme(script) and is_block_in_readme(first.stdout + first.stderr)
+    expect is_block_in_readme(run_command("--units mi", input: script).stdout)
+
+    faults = "--seed 7 --loss 60 --repeat 30 --delay 20 --crash 10"
+    expect readme.contains(faults) and run_command(faults, input: script).stdout == first.stdout
+
+    more = "sync\nbo: draw bypass saddle summit 950\nbo: reroute loop\n"
+    expect is_block_in_readme(more)
+    expect is_block_in_readme(run_command("", input: script + more).stdout)
   })
 }
 
