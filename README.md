@@ -98,9 +98,10 @@ things, and become `lake@ann` and `lake@bo`. The bare name is then refused.
 
 Two splits at the same point make one junction, which is printed with both names, as `gap/saddle`. A
 junction can be typed just as the device prints it. In `suggest`, or at either end of a `draw`, give one
-or more of its names in any order, each with its author if need be, as in `saddle/gap@ann`. The line is
-refused unless each of them, by itself, means that one junction. The refusal blames the first name that
-is empty, unknown, ambiguous or another junction's. So joined names never make a new junction.
+or more of its names, in any order and even repeated, each with its author if need be, as in
+`saddle/gap@ann`. The line is refused unless each of them, by itself, means that one junction, so joined
+names never make a new one. The refusal blames the first name that is empty, unknown, ambiguous or
+another junction's.
 
 A note or a reason may have the invisible direction marks that come with pasted Hebrew or Arabic
 (U+200E, U+200F and U+061C), and they're printed as given. Anywhere else outside a comment, they make
